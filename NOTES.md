@@ -1,0 +1,19 @@
+# Notes
+
+## Open questions
+- **What should a receiver do when packets stay out of turn,** as after the sender restarts, or if
+  the two ends don't share a sample clock? Following them would change the delay, which the spec
+  forbids. So it refuses them and fades to silence, until its host calls `restart`.
+- **Is a feed active while it's silent?** Here it is, until its host mutes it, so that a singer's
+  first note never waits for bits.
+- **Are 16-bit samples enough?** The spec gives no sample size or rate. Samples are 16-bit, and the
+  coder is tuned for 48 kHz.
+
+## Rules that must always hold
+1. Every singer hears their mix the same exact number of samples late, and that never changes.
+2. Every packet is exactly the size that was chosen for the link, and every feed fits inside it.
+3. No active feed gets less than its guaranteed bits, however loud the others are.
+4. Sound that's too loud is clipped. It never wraps around into a crack in someone's ear.
+5. A lost packet heals by itself, and the mix is soon as if nothing had been lost.
+6. Nothing is allocated while sound is running.
+7. No sound and no packet, however damaged, crashes either end.
