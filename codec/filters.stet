@@ -20,38 +20,49 @@ pub const band_limit = (1 << 15) * 25 / 4
 pub type Block = [i16; block_size]
 pub type BandSample = Within<band_limit>
 
-// From the lowest band to the highest.
-pub type Bands = [[BandSample; band_size]; band_count]
+// A row for each moment, with a lane for each band from the lowest to the highest.
+pub type Bands = [[BandSample; band_count]; band_size]
 
 pub type Within<limit> = i32 where -limit <= it <= limit
 
 // Splits one feed. Each stage's limit is the largest sample that it can be given.
 pub type Splitter {
-  whole: Split<1 << 15> = Split {},
-  lower: Split<5 << 14> = Split {},
-  upper: Split<5 << 14> = Split {},
+  whole: Split<1 << 15, 16> = Split {},
+  lower: Split<5 << 14, 8> = Split {},
+  upper: Split<5 << 14, 8> = Split {},
 }
+
+pub fn Splitter.new() -> Splitter { Splitter {} }
 
 pub simd fn Splitter.split(edit self, block: Block) -> Bands {
   var samples: [Within<1 << 15>; block_size] = [0; block_size]
   for i in 0..block_size { samples[i] = block[i] }
-  (low, high) = @whole.run<16>(samples)
-  (first, second) = @lower.run<8>(low)
+  (low, high) = @whole.run(samples)
+  (first, second) = @lower.run(low)
 
   // Halving the rate turns the upper half's frequencies upside down.
-  (fourth, third) = @upper.run<8>(high)
-  [first, second, third, fourth]
+  (fourth, third) = @upper.run(high)
+  var bands: Bands = [[0; band_count]; band_size]
+  for i in 0..band_size { bands[i] = [first[i], second[i], third[i], fourth[i]] }
+  bands
 }
 
 // Merges one feed. The stages have room for any bands at all, so nothing is clipped until the end.
 pub type Merger {
-  whole: Merge<4 * band_limit> = Merge {},
-  lower: Merge<band_limit> = Merge {},
-  upper: Merge<band_limit> = Merge {},
+  whole: Merge<4 * band_limit, 16> = Merge {},
+  lower: Merge<band_limit, 8> = Merge {},
+  upper: Merge<band_limit, 8> = Merge {},
 }
 
+pub fn Merger.new() -> Merger { Merger {} }
+
 pub simd fn Merger.merge(edit self, bands: Bands) -> Block {
-  samples = @whole.run<16>(@lower.run<8>(bands[0], bands[1]), @upper.run<8>(bands[3], bands[2]))
+  var rows: [Row<band_limit, band_size>; band_count] = [[0; band_size]; band_count]
+  for band in 0..band_count {
+    for i in 0..band_size { rows[band][i] = bands[i][band] }
+  }
+
+  samples = @whole.run(@lower.run(rows[0], rows[1]), @upper.run(rows[3], rows[2]))
   var block = [i16(0); block_size]
   for i in 0..block_size { block[i] = clip(samples[i]) }
   block
@@ -60,69 +71,60 @@ pub simd fn Merger.merge(edit self, bands: Bands) -> Block {
 // Returns the nearest sample that fits in 16 bits.
 pub inline fn clip(sample: i32) -> i16 { i16(sample.clamp(-32_768, 32_767)) }
 
-// The latest samples that a stage of a split has seen or made, oldest first.
-type Split<limit> {
-  even: Within<limit> = 0,
-  odds: [Within<limit>; 3] = [0; 3],
-  highs: [Within<limit * 9 / 4>; 3] = [0; 3],
+type Row<limit, n> = [Within<limit>; n]
+
+// A stage that makes n samples of each band at a time. It keeps its rows from the last block whole,
+// since that's faster than picking out the three samples of each that it needs.
+type Split<limit, n> {
+  evens: Row<limit, n> = [0; n],
+  odds: Row<limit, n> = [0; n],
+  highs: Row<limit * 9 / 4, n> = [0; n],
 }
 
-type Half<limit, n> = [Within<limit * 5 / 2>; n]
-
 // Returns the low band and the high band.
-inline fn Split.run<limit, n>(
+inline fn Split.run(
   edit self,
-  samples: [Within<limit>; 2 * n],
-) -> (Half<limit, n>, Half<limit, n>) {
-  var evens: [Within<limit>; n + 1] = [@even; n + 1]
-  var odds: [Within<limit>; n + 3] = [0; n + 3]
-  var highs: [Within<limit * 9 / 4>; n + 3] = [0; n + 3]
-  for i in 0..3 { (odds[i], highs[i]) = (@odds[i], @highs[i]) }
+  samples: Row<limit, 2 * n>,
+) -> (Row<limit * 5 / 2, n>, Row<limit * 5 / 2, n>) {
+  var evens: Row<limit, n> = [0; n], odds: Row<limit, n> = [0; n]
+  for i in 0..n { (evens[i], odds[i]) = (samples[2 * i], samples[2 * i + 1]) }
+
+  var highs: Row<limit * 9 / 4, n> = [0; n]
   for i in 0..n {
-    (evens[i + 1], odds[i + 3]) = (samples[2 * i], samples[2 * i + 1])
+    highs[i] = at(@evens, evens, i - 1) - ((filtered(@odds, odds, i) + 8) >> 4)
   }
 
-  var low: Half<limit, n> = [0; n], high: Half<limit, n> = [0; n]
+  var low: Row<limit * 5 / 2, n> = [0; n], high: Row<limit * 5 / 2, n> = [0; n]
   for i in 0..n {
-    highs[i + 3] = evens[i] - curve(odds[i], odds[i + 1], odds[i + 2], odds[i + 3])
+    low[i] = at(@odds, odds, i - 3) + ((filtered(@highs, highs, i) + 16) >> 5)
+    high[i] = highs[i]
   }
 
-  for i in 0..n {
-    low[i] = odds[i] + half_curve(highs[i], highs[i + 1], highs[i + 2], highs[i + 3])
-    high[i] = highs[i + 3]
-  }
-
-  @even = evens[n]
-  for i in 0..3 { (@odds[i], @highs[i]) = (odds[n + i], highs[n + i]) }
+  (@evens, @odds, @highs) = (evens, odds, highs)
   (low, high)
 }
 
-// The latest samples that a stage of a merge has seen or made, oldest first.
-type Merge<limit> { highs: [Within<limit>; 3] = [0; 3], odds: [Within<2 * limit>; 3] = [0; 3] }
+type Merge<limit, n> { highs: Row<limit, n> = [0; n], odds: Row<2 * limit, n> = [0; n] }
 
-inline fn Merge.run<limit, n>(
-  edit self,
-  low: [Within<limit>; n],
-  high: [Within<limit>; n],
-) -> [Within<4 * limit>; 2 * n] {
-  var highs: [Within<limit>; n + 3] = [0; n + 3], odds: [Within<2 * limit>; n + 3] = [0; n + 3]
-  for i in 0..3 { (highs[i], odds[i]) = (@highs[i], @odds[i]) }
-  for i in 0..n { highs[i + 3] = high[i] }
+inline fn Merge.run(edit self, lows: Row<limit, n>, highs: Row<limit, n>) -> Row<4 * limit, 2 * n> {
+  var odds: Row<2 * limit, n> = [0; n], samples: Row<4 * limit, 2 * n> = [0; 2 * n]
+  for i in 0..n { odds[i] = lows[i] - ((filtered(@highs, highs, i) + 16) >> 5) }
   for i in 0..n {
-    odds[i + 3] = low[i] - half_curve(highs[i], highs[i + 1], highs[i + 2], highs[i + 3])
+    samples[2 * i] = at(@highs, highs, i - 3) + ((filtered(@odds, odds, i) + 8) >> 4)
+    samples[2 * i + 1] = at(@odds, odds, i - 1)
   }
 
-  var samples: [Within<4 * limit>; 2 * n] = [0; 2 * n]
-  for i in 0..n {
-    samples[2 * i] = highs[i] + curve(odds[i], odds[i + 1], odds[i + 2], odds[i + 3])
-    samples[2 * i + 1] = odds[i + 2]
-  }
-
-  for i in 0..3 { (@highs[i], @odds[i]) = (highs[n + i], odds[n + i]) }
+  (@highs, @odds) = (highs, odds)
   samples
 }
 
-// The value halfway between b and c, on the cubic curve through all four.
-inline fn curve(a: i32, b: i32, c: i32, d: i32) -> i32 { (9 * (b + c) - (a + d) + 8) >> 4 }
+// The filter -1, 9, 9, -1 on the four samples that end at i. That's 16 times the value halfway
+// between the middle two, on the cubic curve through all four.
+inline fn filtered<limit, n>(last: Row<limit, n>, row: Row<limit, n>, i: Int) -> i32 {
+  9 * (at(last, row, i - 1) + at(last, row, i - 2)) - (row[i] + at(last, row, i - 3))
+}
 
-inline fn half_curve(a: i32, b: i32, c: i32, d: i32) -> i32 { (9 * (b + c) - (a + d) + 16) >> 5 }
+// A negative position reaches back into the last block's row.
+inline fn at<limit, n>(last: Row<limit, n>, row: Row<limit, n>, i: Int) -> i32 {
+  if i < 0 { last[n + i] } else { row[i] }
+}

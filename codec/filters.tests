@@ -12,7 +12,7 @@ fn merge_all(pieces: [Bands]) -> List<Int> {
 }
 
 fn by_band(pieces: [Bands]) -> List<List<Int>> {
-  List.filled_by(4, band => pieces.flat_map(bands => bands[band].map(sample => Int(sample))))
+  List.filled_by(4, band => pieces.flat_map(bands => bands.map(row => Int(row[band]))))
 }
 
 test "merging undoes splitting, 24 samples later" (blocks: List<Block>) {
@@ -41,7 +41,6 @@ test "a tone is strongest in its own band" {
 
 test "bands that are too loud are clipped" {
   (level, clipped) = each((band_limit, 32_767), (32_768, 32_767), (-32_769, -32_768))
-  var bands: Bands = [[0; 8]; 4]
-  bands[0] = [BandSample(level); 8]
+  bands: Bands = [[BandSample(level), 0, 0, 0]; 8]
   expect merge_all([bands, bands, bands])[64..].all(sample => sample == clipped)
 }

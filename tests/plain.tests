@@ -38,3 +38,52 @@ pub fn split(samples: [Int]) -> List<List<Int>> {
 pub fn merge(bands: [List<Int>]) -> List<Int> {
   join(join(bands[0], bands[1]), join(bands[3], bands[2])).map(x => x.clamp(-32_768, 32_767))
 }
+
+// One band's predictor, in 256ths of a sample.
+pub data Band { index: Int, level: Int = 0, trend: Int = 0 }
+
+fn divided(n: Int, divisor: Int) -> Int { (n + divisor / 2).floor_div(divisor) }
+
+fn Band.kept(self, level: Int) -> Int {
+  if @index == 0 { divided(15 * level, 16) } else { 0 }
+}
+
+fn Band.carried(self, trend: Int, mode: Int) -> Int {
+  divided(trend * if @index == 0 { [-6, 3, 10, 14][mode] } else { [-12, -6, 0, 8][mode] }, 16)
+}
+
+// The largest difference in a block, if it's coded exactly in this mode.
+pub fn Band.peak(self, samples: [Int], mode: Int) -> Int {
+  var level = divided(@level, 256), trend = divided(@trend, 256), peak = 0
+  for sample in samples {
+    peak = max(peak, (sample - @kept(level) - @carried(trend, mode)).abs())
+    (level, trend) = (sample, sample - @kept(level))
+  }
+
+  peak
+}
+
+// Codes a block, and returns the codes and the samples that they stand for.
+pub fn Band.code(
+  edit self,
+  samples: [Int],
+  width: Int,
+  octave: Int,
+  mode: Int,
+) -> (List<Int>, List<Int>) {
+  count = 2.pow(width)
+  var step = 2.pow(octave), codes = List<Int>(), heard = List<Int>()
+  for sample in samples {
+    predicted = divided(@kept(@level) + @carried(@trend, mode), 256)
+    code = ((sample - predicted).floor_div(step) + count / 2).clamp(0, count - 1)
+    difference = if width == 0 { 0 } else { (code - count / 2) * step + step / 2 }
+    @trend = (@carried(@trend, mode) + 256 * difference).clamp(-409_600 * 256, 409_600 * 256)
+    @level = (@kept(@level) + @trend).clamp(-204_800 * 256, 204_800 * 256)
+    if width >= 3 and (code == 0 or code == count - 1) { step = min(step + step / 4, 32_768) }
+    if (width == 2 and code is 1 | 2) or (width == 3 and code is 3 | 4) { step -= step / 8 }
+    codes.push(code)
+    heard.push(divided(@level, 256))
+  }
+
+  (codes, heard)
+}

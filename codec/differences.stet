@@ -1,0 +1,205 @@
+// Codes each band as its differences from a prediction (ADPCM).
+//
+// Every block starts from its own Setup, which is sent with it. So the predictor is all that a
+// receiver carries from one block to the next, and the predictor forgets. The four bands are coded
+// side by side, one in each lane of a vector.
+
+must not panic
+
+import ./filters { BandSample, Bands, Within, band_count, band_limit, band_size }
+
+pub const max_width = 15
+const max_octave = 15
+const max_step = 1 << max_octave
+
+// The bits in each of a band's codes. A block has eight codes, so it's also the band's bytes.
+pub type Width = i32 where 0 <= it <= max_width
+pub type Widths = [Width; band_count]
+
+pub type Code = i32 where 0 <= it < 1 << max_width
+
+// A row for each moment, with a lane for each band.
+pub type Codes = [[Code; band_count]; band_size]
+
+pub type Octave = i32 where 0 <= it <= max_octave
+pub type Mode = i32 where 0 <= it <= 3
+
+// How each band of a block is coded. Its first step is 2 to the power of its octave, and its mode
+// says how much of its last trend is expected to carry on.
+pub data Setup {
+  widths: Widths = [0; band_count],
+  octaves: [Octave; band_count] = [0; band_count],
+  modes: [Mode; band_count] = [0; band_count],
+}
+
+// What the predictor keeps from one sample to the next, in sixteenths. Each of these has to be less
+// than a whole, or a lost packet would never heal. Only the lowest band holds its level.
+type Keep = i32 where 0 <= it <= 15
+type Carry = i32 where -14 <= it <= 14
+
+const keeps: [Keep; band_count] = [15, 0, 0, 0]
+
+// A row for each mode, with a lane for each band.
+const carries: [[Carry; band_count]; 4] = [
+  [-6, -12, -12, -12],
+  [3, -6, -6, -6],
+  [10, 0, 0, 0],
+  [14, 8, 8, 8],
+]
+
+// The predictor works in 256ths of a sample, so that what its rounding leaves can't be heard.
+const fraction_bits = 8
+const level_limit = band_limit << fraction_bits
+const trend_limit = 2 * level_limit
+const difference_limit = 4 * band_limit
+
+type Level = Within<level_limit>
+type Trend = Within<trend_limit>
+type Difference = Within<difference_limit>
+type Step = i32 where 1 <= it <= max_step
+
+// For each band, the last sample, and how far that was from what was kept of the one before.
+pub type Predictor {
+  levels: [Level; band_count] = [0; band_count],
+  trends: [Trend; band_count] = [0; band_count],
+}
+
+pub fn Predictor.new() -> Predictor { Predictor {} }
+
+// The best mode for each band of a block, and the largest difference that's expected with it.
+pub data Survey { modes: [Mode; band_count], peaks: [Peak; band_count] }
+
+pub type Peak = i32 where 0 <= it <= difference_limit
+
+// Tries every mode on a block, as if it would be coded exactly.
+pub simd fn Predictor.survey(self, bands: Bands) -> Survey {
+  var levels: [BandSample; band_count] = [0; band_count]
+  var trends: [Within<2 * band_limit>; band_count] = [0; band_count]
+  for k in 0..band_count {
+    (levels[k], trends[k]) = (rounded(@levels[k]), rounded(@trends[k]))
+  }
+
+  var peaks: [[Peak; band_count]; 4] = [[0; band_count]; 4]
+  for i in 0..band_size {
+    for k in 0..band_count {
+      trend = bands[i][k] - sixteenths(levels[k], keeps[k])
+      for mode in 0..4 {
+        difference = trend - sixteenths(trends[k], carries[mode][k])
+        peaks[mode][k] = max(peaks[mode][k], max(difference, -difference))
+      }
+
+      (levels[k], trends[k]) = (bands[i][k], trend)
+    }
+  }
+
+  var best = Survey { modes: [0; band_count], peaks: peaks[0] }
+  for mode in 1..4 {
+    for k in 0..band_count {
+      best.modes[k] = if peaks[mode][k] < best.peaks[k] { Mode(mode) } else { best.modes[k] }
+      best.peaks[k] = min(best.peaks[k], peaks[mode][k])
+    }
+  }
+
+  best
+}
+
+// Starts each band on the smallest step at which codes of its width reach past its peak.
+pub inline fn Survey.setup(self, widths: Widths) -> Setup {
+  var octaves: [Octave; band_count] = [0; band_count]
+  for k in 0..band_count {
+    octaves[k] = Octave((@peaks[k].bit_width() + 1 - widths[k]).clamp(0, max_octave))
+  }
+
+  Setup { widths, octaves, modes: @modes }
+}
+
+// Codes a block, and leaves the predictor as decoding those codes will leave the receiver's.
+pub simd fn Predictor.encode(edit self, setup: Setup, bands: Bands) -> Codes {
+  var codes: Codes = [[0; band_count]; band_size]
+  _ = @follow(setup, (i, k, predicted, step) => {
+    codes[i][k] = quantize(bands[i][k] - predicted, step, setup.widths[k])
+    codes[i][k]
+  })
+
+  codes
+}
+
+pub simd fn Predictor.decode(edit self, setup: Setup, codes: Codes) -> Bands {
+  @follow(setup, (i, k, _, _) => codes[i][k])
+}
+
+// Runs through a block as a receiver does. `code_for` is given a moment, a band, the predicted
+// sample and the step. Both ends use this one loop, so they can't drift apart.
+inline fn Predictor.follow(
+  edit self,
+  setup: Setup,
+  code_for: fn(Int, Int, i32, Step) -> Code,
+) -> Bands {
+  var levels = @levels, trends = @trends
+  var steps: [Step; band_count] = [1; band_count], carry: [Carry; band_count] = carries[0]
+  for k in 0..band_count { steps[k] = i32(1) << setup.octaves[k] }
+  for mode in 1..4 {
+    for k in 0..band_count {
+      carry[k] = if setup.modes[k] == Mode(mode) { carries[mode][k] } else { carry[k] }
+    }
+  }
+
+  var bands: Bands = [[0; band_count]; band_size]
+  for i in 0..band_size {
+    for k in 0..band_count {
+      predicted = rounded(sixteenths(levels[k], keeps[k]) + sixteenths(trends[k], carry[k]))
+      code = code_for(i, k, predicted, steps[k])
+      difference = dequantize(code, steps[k], setup.widths[k])
+      (levels[k], trends[k]) = advance(levels[k], trends[k], keeps[k], carry[k], difference)
+      steps[k] = next_step(steps[k], code, setup.widths[k])
+      bands[i][k] = rounded(levels[k])
+    }
+  }
+
+  (@levels, @trends) = (levels, trends)
+  bands
+}
+
+// Moves one band's predictor on by a sample. An overload clips here.
+inline fn advance(
+  level: Level,
+  trend: Trend,
+  keep: Keep,
+  carry: Carry,
+  difference: Difference,
+) -> (Level, Trend) {
+  next =
+    (sixteenths(trend, carry) + difference * (1 << fraction_bits)).clamp(-trend_limit, trend_limit)
+  ((sixteenths(level, keep) + next).clamp(-level_limit, level_limit), next)
+}
+
+// Returns the code for the step that a difference falls in, or the nearest code if it's beyond
+// them.
+inline fn quantize(difference: i32, step: Step, width: Width) -> Code {
+  // Vectors can only divide floats. These numbers have under 22 bits, so the floor is exact.
+  steps = i32((F32(difference) / F32(step)).floor().to_int_clamped(-max_step, max_step))
+  (steps + middle_code(width)).clamp(0, top_code(width))
+}
+
+// Returns the middle of a code's step. A step of 1 loses nothing.
+inline fn dequantize(code: Code, step: Step, width: Width) -> Difference {
+  difference = (code - middle_code(width)) * step + (step >> 1)
+  if width == 0 { 0 } else { difference.clamp(-difference_limit, difference_limit) }
+}
+
+// The step grows when a code reaches the end of its range, and shrinks when one is next to zero.
+// Only narrow codes shrink it, since a wide one gains little and would be ruined by the next peak.
+inline fn next_step(step: Step, code: Code, width: Width) -> Step {
+  is_outermost = (code == 0) | (code == top_code(width))
+  is_innermost = (code == middle_code(width)) | (code == middle_code(width) - 1)
+  grown = if is_outermost & (width >= 3) { min(step + (step >> 2), max_step) } else { step }
+  if is_innermost & (width >= 2) & (width <= 3) { step - (step >> 3) } else { grown }
+}
+
+inline fn middle_code(width: Width) -> i32 { (i32(1) << width) >> 1 }
+
+inline fn top_code(width: Width) -> i32 { (i32(1) << width) - 1 }
+
+inline fn sixteenths(value: i32, count: i32) -> i32 { (value * count + 8) >> 4 }
+
+inline fn rounded(value: i32) -> i32 { (value + (1 << (fraction_bits - 1))) >> fraction_bits }
