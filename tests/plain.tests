@@ -87,3 +87,31 @@ pub fn Band.code(
 
   (codes, heard)
 }
+
+// A band's need, given what it was and the next block's peak difference.
+pub fn next_need(need: Int, peak: Int, band: Int) -> Int {
+  var quarters = 0
+  while 4 * peak >= (4 + (quarters + 1) % 4) * 2.pow((quarters + 1) / 4) { quarters += 1 }
+  max(quarters + [7, 4, 0, 0][band], need - 1)
+}
+
+// Hands out bytes one at a time. The needs and the widths have four numbers for each feed.
+pub fn widths(needs: [Int], guarantees: [Int], active: [Bool], bytes: Int) -> List<Int> {
+  var given = List.filled(needs.size, 0)
+  for feed, guarantee in guarantees {
+    if active[feed] {
+      for _ in 0..guarantee { widen(edit given, needs, band => band / 4 == feed) }
+    }
+  }
+
+  for _ in 0..bytes - given.sum() { widen(edit given, needs, band => active[band / 4]) }
+  given
+}
+
+fn widen(edit given: List<Int>, needs: [Int], may_grow: fn(Int) -> Bool) {
+  open =
+    List.filled_by(needs.size, band => band).filter(band => may_grow(band) and given[band] < 15)
+  if open.min_by(band => (4 * given[band] - needs[band], band % 4)) is some(band) {
+    given[band] += 1
+  }
+}
