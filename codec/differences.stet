@@ -32,6 +32,18 @@ pub data Setup {
   modes: [Mode; band_count] = [0; band_count],
 }
 
+// The size of a block's codes.
+pub inline fn Setup.bytes(self) -> Int { @bytes_before(band_count) }
+
+pub inline fn Setup.bytes_before(self, band: Int) -> Int {
+  var bytes = 0
+  for k in 0..band_count {
+    bytes += if k < band { @widths[k] } else { 0 }
+  }
+
+  bytes
+}
+
 // What the predictor keeps from one sample to the next, in sixteenths. Each of these has to be less
 // than a whole, or a lost packet would never heal. Only the lowest band holds its level.
 type Keep = i32 where 0 <= it <= 15

@@ -1,5 +1,6 @@
 // A slow and plain version of the codec, which the tests compare with the real one. It calls
 // nothing of the package's, and has to stay that way.
+import crc
 
 fn at(samples: [Int], index: Int) -> Int {
   if index < 0 { 0 } else { samples[index] }
@@ -115,3 +116,33 @@ fn widen(edit given: List<Int>, needs: [Int], may_grow: fn(Int) -> Bool) {
     given[band] += 1
   }
 }
+
+// One feed's part of a packet, with an item for each band.
+pub data Part { widths: List<Int>, octaves: List<Int>, modes: List<Int>, codes: List<List<Int>> }
+
+fn put_bits(edit bits: List<Int>, number: Int, count: Int) {
+  for bit in 0..count { bits.push((number >> bit) & 1) }
+}
+
+// Writes a packet a bit at a time.
+pub fn packet(size: Size, number: Int, parts: [Part]) -> List<u8> {
+  var bits = List<Int>()
+  put_bits(edit bits, number, 16)
+  put_bits(edit bits, parts.size, 8)
+  for part in parts {
+    for field in part.widths + part.octaves { put_bits(edit bits, field, 4) }
+    for mode in part.modes { put_bits(edit bits, mode, 2) }
+  }
+
+  for part in parts {
+    for band, codes in part.codes {
+      for code in codes { put_bits(edit bits, code, part.widths[band]) }
+    }
+  }
+
+  var bytes = List.filled(size - 4, u8(0))
+  for index, bit in bits { bytes[index / 8] += u8(bit << (index % 8)) }
+  with_checksum(bytes)
+}
+
+pub fn with_checksum(bytes: [u8]) -> List<u8> { concat([bytes, crc.crc32c(0, bytes).le_bytes()]) }

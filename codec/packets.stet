@@ -1,0 +1,143 @@
+// Writes and reads packets. Numbers are little-endian, and fields are packed lowest bit first.
+//
+//   2 bytes           the packet's number, which goes up by one and wraps
+//   1 byte            how many feeds it has
+//   5 bytes per feed  its bands' widths (4 bits each), octaves (4 bits each) and modes (2 bits each)
+//   the codes         for each band of each feed, eight codes of its width
+//   zeros             up to the checksum
+//   4 bytes           the CRC-32C of all that's before it
+//
+// A packet can be read without any that came before it. The checksum is there because one flipped
+// bit in an octave would be a loud crack in someone's ear.
+
+must not panic
+
+import crc
+import ./differences { Code, Codes, Mode, Octave, Setup, Width }
+import ./filters { band_count, band_size }
+
+pub const max_feeds = 255
+const header_size = 3
+const setup_size = 5
+const checksum_size = 4
+
+// Codes are stored a word at a time, so a buffer needs this many bytes after its packet.
+pub const slack = 8
+
+pub type FeedCount = Int where 0 <= it <= max_feeds
+
+// The bytes of a packet that can't be used for codes.
+pub inline fn overhead(feeds: FeedCount) -> Size { codes_start(feeds) + checksum_size }
+
+pub inline fn codes_start(feeds: FeedCount) -> Size { header_size + setup_size * feeds }
+
+pub inline fn put_setup(edit buffer: [u8], feed: FeedCount, setup: Setup) {
+  require codes_start(feed) + setup_size <= buffer.size
+
+  at = codes_start(feed)
+  (widths, octaves, modes) = (setup.widths, setup.octaves, setup.modes)
+  buffer[at] = u8(widths[0] + 16 * widths[1])
+  buffer[at + 1] = u8(widths[2] + 16 * widths[3])
+  buffer[at + 2] = u8(octaves[0] + 16 * octaves[1])
+  buffer[at + 3] = u8(octaves[2] + 16 * octaves[3])
+  buffer[at + 4] = u8(modes[0] + 4 * modes[1] + 16 * modes[2] + 64 * modes[3])
+}
+
+// Writes one feed's codes at the start of the buffer. It may also write over the `slack` bytes
+// after them, so feeds have to be written in order.
+pub inline fn put_codes(edit buffer: [u8], setup: Setup, codes: Codes) {
+  require setup.bytes() + slack <= buffer.size
+
+  // Four codes always fit in a word.
+  var first = [u64(0); band_count], second = [u64(0); band_count]
+  for i in reverse 0..4 {
+    for k in 0..band_count {
+      first[k] = (first[k] <<% setup.widths[k]) | u64(codes[i][k])
+      second[k] = (second[k] <<% setup.widths[k]) | u64(codes[i + 4][k])
+    }
+  }
+
+  for k in 0..band_count {
+    at = setup.bytes_before(k)
+    width = Int(setup.widths[k])
+    buffer.store_le64(at, first[k])
+
+    // At an odd width, the two words share a byte.
+    shared_byte = first[k] >> (8 * (width / 2))
+    buffer.store_le64(at + width / 2, shared_byte | (second[k] <<% (4 * (width % 2))))
+  }
+}
+
+// Fills in all but the setups and the codes, which end at `codes_end`.
+pub inline fn seal(edit packet: [u8], number: u16, feeds: FeedCount, codes_end: Size) {
+  require codes_start(feeds) <= codes_end, codes_end + checksum_size <= packet.size
+
+  end = packet.size - checksum_size
+  packet.store_le16(0, number)
+  packet[2] = u8(feeds)
+  packet[codes_end..end].fill(0)
+  packet.store_le32(end, crc.crc32c(0, packet[..end]))
+}
+
+// A packet whose checksum was right, without that checksum.
+pub type Packet { pub readonly number: u16, pub readonly feeds: FeedCount, bytes: [u8] }
+  where codes_start(feeds) <= bytes.size
+
+// Returns none if the packet is damaged.
+pub inline fn open(packet: [u8]) -> Packet? {
+  if packet.size < overhead(0) or packet.size < overhead(packet[2]) { return none }
+  end = packet.size - checksum_size
+  if packet.load_le32(end) != crc.crc32c(0, packet[..end]) { return none }
+  Packet { number: packet.load_le16(0), feeds: packet[2], bytes: packet[..end] }
+}
+
+pub inline fn Packet.setup(self, feed: FeedCount) -> Setup {
+  require feed < @feeds
+
+  fields = @bytes.load_le32(codes_start(feed))
+  modes = @bytes[codes_start(feed) + 4]
+  var setup = Setup {}
+  for k in 0..band_count {
+    setup.widths[k] = Width((fields >> (4 * k)) & 15)
+    setup.octaves[k] = Octave((fields >> (16 + 4 * k)) & 15)
+    setup.modes[k] = Mode((modes >> (2 * k)) & 3)
+  }
+
+  setup
+}
+
+// Returns none if the widths would put the feed's codes outside the packet.
+pub inline fn Packet.codes(self, feed: FeedCount) -> Codes? {
+  require feed < @feeds
+
+  var start = codes_start(@feeds)
+  for earlier in 0..feed {
+    widths = Int(@bytes.load_le16(codes_start(earlier)))
+    start += (widths & 15) + ((widths >> 4) & 15) + ((widths >> 8) & 15) + (widths >> 12)
+  }
+
+  setup = @setup(feed)
+  if start + setup.bytes() > @bytes.size { return none }
+
+  var first = [u64(0); band_count], second = [u64(0); band_count]
+  for k in 0..band_count {
+    at = start + setup.bytes_before(k)
+    width = Int(setup.widths[k])
+    first[k] = @bytes[at..].load_le64_padded()
+    second[k] = @bytes[at + width / 2..].load_le64_padded() >> (4 * (width % 2))
+  }
+
+  var codes: Codes = [[0; band_count]; band_size]
+  for i in 0..4 {
+    for k in 0..band_count {
+      codes[i][k] = code_in(first[k], i, setup.widths[k])
+      codes[i + 4][k] = code_in(second[k], i, setup.widths[k])
+    }
+  }
+
+  codes
+}
+
+inline fn code_in(word: u64, index: Int, width: Width) -> Code {
+  Code((word >> (index * width)) & ((u64(1) << width) - 1))
+}
