@@ -21,9 +21,6 @@ const header_size = 3
 const setup_size = 5
 const checksum_size = 4
 
-// Codes are stored a word at a time, so a buffer needs this many bytes after its packet.
-pub const slack = 8
-
 pub type FeedCount = Int where 0 <= it <= max_feeds
 
 // The bytes of a packet that can't be used for codes.
@@ -43,10 +40,10 @@ pub inline fn put_setup(edit buffer: [u8], feed: FeedCount, setup: Setup) {
   buffer[at + 4] = u8(modes[0] + 4 * modes[1] + 16 * modes[2] + 64 * modes[3])
 }
 
-// Writes one feed's codes at the start of the buffer. It may also write over the `slack` bytes
-// after them, so feeds have to be written in order.
+// Writes one feed's codes at the start of the buffer. It may also write over the eight bytes after
+// them, so feeds have to be written in order.
 pub inline fn put_codes(edit buffer: [u8], setup: Setup, codes: Codes) {
-  require setup.bytes() + slack <= buffer.size
+  require setup.bytes() <= buffer.size
 
   // Four codes always fit in a word.
   var first = [u64(0); band_count], second = [u64(0); band_count]
@@ -60,12 +57,18 @@ pub inline fn put_codes(edit buffer: [u8], setup: Setup, codes: Codes) {
   for k in 0..band_count {
     at = setup.bytes_before(k)
     width = Int(setup.widths[k])
-    buffer.store_le64(at, first[k])
+    put_word(edit buffer[at..], first[k])
 
     // At an odd width, the two words share a byte.
     shared_byte = first[k] >> (8 * (width / 2))
-    buffer.store_le64(at + width / 2, shared_byte | (second[k] <<% (4 * (width % 2))))
+    put_word(edit buffer[at + width / 2..], shared_byte | (second[k] <<% (4 * (width % 2))))
   }
+}
+
+// Stores as much of the word as there's room for.
+inline fn put_word(edit buffer: [u8], word: u64) {
+  if buffer.size >= 8 { return buffer.store_le64(0, word) }
+  for i in 0..buffer.size { buffer[i] = u8.wrap(word >> (8 * i)) }
 }
 
 // Fills in all but the setups and the codes, which end at `codes_end`.

@@ -15,15 +15,15 @@ fn fitted(setup: Setup, any_codes: Codes) -> Codes {
 // Writes over a dirty buffer, to show that nothing of it is left in the packet.
 fn written(number: u16, feeds: [(Setup, Codes)], spare: Size) -> List<u8> {
   size = overhead(feeds.size) + feeds.sum(((setup, _)) => setup.bytes()) + spare
-  var buffer = List.filled(size + slack, u8(0xff)), at = codes_start(feeds.size)
+  var buffer = List.filled(size, u8(0xff)), at = codes_start(feeds.size)
   for feed, (setup, codes) in feeds {
     put_setup(edit buffer, feed, setup)
     put_codes(edit buffer[at..], setup, codes)
     at += setup.bytes()
   }
 
-  seal(edit buffer[..size], number, feeds.size, at)
-  copy buffer[..size]
+  seal(edit buffer, number, feeds.size, at)
+  buffer
 }
 
 fn sample() -> List<u8> {

@@ -146,3 +146,51 @@ pub fn packet(size: Size, number: Int, parts: [Part]) -> List<u8> {
 }
 
 pub fn with_checksum(bytes: [u8]) -> List<u8> { concat([bytes, crc.crc32c(0, bytes).le_bytes()]) }
+
+// Sends whole recordings of 32 samples for each packet, with every feed active. It returns the
+// packets, and what each feed's listener hears.
+pub fn send(
+  size: Size,
+  guaranteed_bits: [Int],
+  feeds: [List<Int>],
+) -> (List<List<u8>>, List<List<Int>>) {
+  bands = feeds.flat_map(samples => split(samples))
+  var coders = List.filled_by(bands.size, band => Band { index: band % 4 })
+  var needs = List.filled(bands.size, 0), heard = List.filled(bands.size, List<Int>())
+  var packets = List<List<u8>>()
+  for number in 0..feeds[0].size / 32 {
+    blocks = bands.map(samples => copy samples[8 * number..8 * number + 8])
+    var modes = List<Int>(), peaks = List<Int>()
+    for band, block in blocks {
+      mode =
+        [0, 1, 2, 3].min_by(mode => coders[band].peak(block, mode)) else panic("there are modes")
+      modes.push(mode)
+      peaks.push(coders[band].peak(block, mode))
+      needs[band] = next_need(needs[band], peaks[band], band % 4)
+    }
+
+    guarantees = guaranteed_bits.map(bits => 4 * bits)
+    given = widths(needs, guarantees, feeds.map(_ => true), size - 7 - 5 * feeds.size)
+    var parts = feeds.map(_ => Part { widths: [], octaves: [], modes: [], codes: [] })
+    for band, block in blocks {
+      var octave = 0
+      while octave < 15 and 2.pow(octave + given[band]) <= max(2 * peaks[band], 1) { octave += 1 }
+      (codes, samples) = coders[band].code(block, given[band], octave, modes[band])
+      heard[band].extend(samples)
+      edit part = parts[band / 4]
+      part.widths.push(given[band])
+      part.octaves.push(octave)
+      part.modes.push(modes[band])
+      part.codes.push(codes)
+    }
+
+    packets.push(packet(size, number, parts))
+  }
+
+  (packets, List.filled_by(feeds.size, feed => merge(heard[4 * feed..4 * feed + 4])))
+}
+
+// The bits of codes that a packet says that a feed has.
+pub fn bits_in(packet: [u8], feed: Int) -> Int {
+  8 * packet[3 + 5 * feed..5 + 5 * feed].sum(byte => Int(byte) % 16 + Int(byte) / 16)
+}

@@ -1,0 +1,64 @@
+import earpiece { Block, Sender }
+import ./plain
+import ./sounds { Sound }
+
+type Bits = Int where 1 <= it <= 15
+type Feeds = List<(Sound, Bits)> where 1 <= it.size <= 4
+
+fn smallest_packet(bits: [Int]) -> Size { 7 + 5 * bits.size + 4 * bits.sum() }
+
+test "packets match the plain version" (feeds: Feeds, spare: u8, seed: u8) {
+  bits = feeds.map(((_, bits)) => Int(bits))
+  size = smallest_packet(bits) + spare
+  recordings = List.filled_by(feeds.size, feed => sounds.blocks(feeds[feed].0, 6, feed + seed))
+  (expected, _) = plain.send(size, bits, recordings.map(blocks => sounds.joined(blocks)))
+  var sender = Sender(size, bits), packet = List.filled(size, u8(0xff))
+  for number in 0..6 {
+    sender.encode(recordings.map(blocks => blocks[number]), edit packet)
+    expect packet == expected[number]
+  }
+}
+
+test "every packet fits, and every active feed has its bits" (
+  feeds: Feeds,
+  spare: u8,
+  switches: List<u8>,
+) {
+  bits = feeds.map(((_, bits)) => Int(bits))
+  size = smallest_packet(bits) + spare
+  recordings = feeds.map(((sound, _)) => sounds.blocks(sound, switches.size))
+  var sender = Sender(size, bits), packet = List.filled(size, u8(0xff))
+  for number, switch in switches {
+    switched = Int(switch) % feeds.size
+    sender.set_active(switched, not sender.is_active(switched))
+    sender.encode(recordings.map(blocks => blocks[number]), edit packet)
+
+    var total = 0, active = 0
+    for feed in 0..feeds.size {
+      sent = plain.bits_in(packet, feed)
+      expect sent == sender.bits_sent(feed)
+      expect if sender.is_active(feed) { sent >= 32 * bits[feed] } else { sent == 0 }
+      total += sent
+      active += Int(sender.is_active(feed))
+    }
+
+    // No bit is wasted that an active feed could use.
+    expect total == min(8 * (size - 7 - 5 * feeds.size), 32 * 15 * active)
+  }
+}
+
+test "a link that couldn't keep its promises is refused" {
+  expect Sender(48, [4, 4]) fails :packet_too_small(49)
+  expect Sender(49, [4, 4]) succeeds
+  expect Sender(0, []) fails :packet_too_small(7)
+  expect Sender(500, [4, each(0, 16, -1, Int.max_value())]) fails :bad_guarantee(1)
+  expect Sender(9000, List.filled(256, 1)) fails :too_many_feeds
+}
+
+// The sum of a mix, and its sample.
+test earpiece.clip {
+  1234           => 1234
+  32_768         => 32_767
+  -32_769        => -32_768
+  10_000_000_000 => 32_767
+}
