@@ -10,11 +10,17 @@ must not panic
 
 import ./codec/budget { Share }
 import ./codec/differences { Predictor, Survey }
-import ./codec/filters { Bands, Splitter }
+import ./codec/filters { Bands, Merger, Splitter }
 import ./codec/packets
 
 // The samples of each feed in one packet.
 pub const block_size = filters.block_size
+
+// How many samples later a sound is in the blocks that come out than in those that went in.
+pub const filter_delay = filters.delay
+
+// The whole delay in samples, which includes waiting for a block to fill. The link's is extra.
+pub const delay = block_size + filter_delay
 
 pub const max_feeds = packets.max_feeds
 pub const max_bits = differences.max_width
@@ -122,4 +128,73 @@ pub simd fn Sender.encode(edit self, blocks: [Block], edit packet: [u8]) {
 
   packets.seal(edit packet, @number, @feeds.size, at)
   @number +%= 1
+}
+
+// Why a packet wasn't played. An early or a late one says by how many packets.
+pub type Refusal = damaged | no_such_feed | early(Size) | late(Size)
+
+Refusal is Shown {
+  fn text(self) -> Text {
+    match self {
+      :damaged => "the packet is damaged"
+      :no_such_feed => "the link doesn't have this feed"
+      :early(count) => "the packet is {count.with_noun("turn", "turns")} early"
+      :late(count) => "the packet is {count.with_noun("turn", "turns")} late"
+    }
+  }
+}
+
+// The receiving end of one feed. Each block that it gives out is one turn, whether it comes from
+// `decode` or from `conceal`. The first packet that it plays fixes the turn of every later one, so
+// nothing that the link does can change the delay.
+pub type Receiver {
+  pub readonly feed: Size,
+
+  // The number of the packet whose turn is next, or none before the first.
+  pub readonly due: u16? = none,
+
+  // The turns in a row that have had no packet. It stops counting after about a month.
+  pub readonly missed: u32 = 0,
+  predictor: Predictor = Predictor(),
+  merger: Merger = Merger(),
+}
+
+// A receiver can join at any time, and learns the rest of the link from its packets.
+pub fn Receiver.new(feed: Size) -> Receiver { Receiver { feed } }
+
+// Returns this turn's block from its packet. A packet that's refused changes nothing, so try
+// another one or call `conceal`.
+pub simd fn Receiver.decode(edit self, packet: [u8]) -> Block fails Refusal {
+  claim never allocates
+  claim never frees
+
+  opened = packets.open(packet) else fail :damaged
+  if @feed >= opened.feeds { fail :no_such_feed }
+  if @due is some(due) and opened.number != due {
+    ahead = Int(i16.wrap(opened.number -% due))
+    fail if ahead > 0 { Refusal.early(ahead) } else { Refusal.late(-ahead) }
+  }
+
+  codes = opened.codes(@feed) else fail :damaged
+  @due = opened.number +% 1
+  @missed = 0
+  @merger.merge(@predictor.decode(opened.setup(@feed), codes))
+}
+
+// Returns a block for a turn that has no packet. The sound dies away instead of stopping dead.
+pub fn Receiver.conceal(edit self) -> Block {
+  claim never allocates
+  claim never frees
+
+  if @due is some(due) { @due = due +% 1 }
+  @missed = @missed.saturating_add(1)
+  @merger.merge(@predictor.coast())
+}
+
+// Lets the next packet fix the turns anew, as is needed after the sender has been restarted.
+pub fn Receiver.restart(edit self) {
+  claim never allocates
+  claim never frees
+
+  @due = none
 }

@@ -44,19 +44,21 @@ pub inline fn Setup.bytes_before(self, band: Int) -> Int {
   bytes
 }
 
-// What the predictor keeps from one sample to the next, in sixteenths. Each of these has to be less
-// than a whole, or a lost packet would never heal. Only the lowest band holds its level.
-type Keep = i32 where 0 <= it <= 15
-type Carry = i32 where -14 <= it <= 14
+// What the predictor keeps from one sample to the next, in sixteenths. Each has to be less than a
+// whole, or a lost packet would never heal. Keeping more than this hardly lowers the noise, and
+// makes the thump after a loss louder.
+type Keep = i32 where 0 <= it <= 13
+type Carry = i32 where -12 <= it <= 12
 
-const keeps: [Keep; band_count] = [15, 0, 0, 0]
+// Only the lowest band holds its level.
+const keeps: [Keep; band_count] = [13, 0, 0, 0]
 
 // A row for each mode, with a lane for each band.
 const carries: [[Carry; band_count]; 4] = [
+  [0, 0, 0, 0],
+  [7, 8, 8, 8],
+  [12, -6, -6, -6],
   [-6, -12, -12, -12],
-  [3, -6, -6, -6],
-  [10, 0, 0, 0],
-  [14, 8, 8, 8],
 ]
 
 // The predictor works in 256ths of a sample, so that what its rounding leaves can't be heard.
@@ -139,6 +141,9 @@ pub simd fn Predictor.encode(edit self, setup: Setup, bands: Bands) -> Codes {
 pub simd fn Predictor.decode(edit self, setup: Setup, codes: Codes) -> Bands {
   @follow(setup, (i, k, _, _) => codes[i][k])
 }
+
+// Stands in for a lost block. It has no differences and carries no trend, which could overshoot.
+pub fn Predictor.coast(edit self) -> Bands { @decode(Setup {}, [[0; band_count]; band_size]) }
 
 // Runs through a block as a receiver does. `code_for` is given a moment, a band, the predicted
 // sample and the step. Both ends use this one loop, so they can't drift apart.

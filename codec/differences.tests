@@ -63,11 +63,11 @@ test "with bits to spare, nothing is lost" {
   expect error_at(each(Sound.silence, :hiss, :tone, :chord), 15) == 0
 }
 
-test "a predictor that's given no differences is silent after 40 blocks" (
+test "a predictor that's given no differences is silent after 12 blocks" (
   start: Predictor,
   modes: [Mode; 4],
 ) {
   var predictor = start
-  for _ in 0..40 { _ = predictor.decode(Setup { modes }, [[0; 4]; 8]) }
+  for _ in 0..12 { _ = predictor.decode(Setup { modes }, [[0; 4]; 8]) }
   expect predictor.decode(Setup { modes }, [[0; 4]; 8]) == [[0; 4]; 8]
 }

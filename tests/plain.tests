@@ -46,11 +46,11 @@ pub data Band { index: Int, level: Int = 0, trend: Int = 0 }
 fn divided(n: Int, divisor: Int) -> Int { (n + divisor / 2).floor_div(divisor) }
 
 fn Band.kept(self, level: Int) -> Int {
-  if @index == 0 { divided(15 * level, 16) } else { 0 }
+  if @index == 0 { divided(13 * level, 16) } else { 0 }
 }
 
 fn Band.carried(self, trend: Int, mode: Int) -> Int {
-  divided(trend * if @index == 0 { [-6, 3, 10, 14][mode] } else { [-12, -6, 0, 8][mode] }, 16)
+  divided(trend * if @index == 0 { [0, 7, 12, -6][mode] } else { [0, 8, -6, -12][mode] }, 16)
 }
 
 // The largest difference in a block, if it's coded exactly in this mode.

@@ -1,0 +1,175 @@
+import earpiece { Block, Receiver, Sender }
+import ./plain
+import ./sounds { Sound }
+
+type Bits = Int where 1 <= it <= 15
+type Feeds = List<(Sound, Bits)> where 1 <= it.size <= 4
+
+fn send(size: Size, bits: [Int], feeds: [List<Block>]) -> List<List<u8>> {
+  var sender = Sender(size, bits) catch e { panic("{e}") }
+  List.filled_by(feeds[0].size, number => {
+    var packet = List.filled(size, u8(0))
+    sender.encode(feeds.map(blocks => blocks[number]), edit packet)
+    packet
+  })
+}
+
+// Sends one feed at exactly this many bits a sample.
+fn send_alone(blocks: [Block], bits: Int) -> List<List<u8>> {
+  send(12 + 4 * bits, [bits], [copy blocks])
+}
+
+// An empty packet stands for one that was lost.
+fn hear(feed: Size, packets: [List<u8>]) -> List<Int> {
+  var receiver = Receiver(feed)
+  sounds.joined(packets.map(packet => receiver.decode(packet) catch _ { receiver.conceal() }))
+}
+
+fn errors(heard: [Int], wanted: [Int]) -> List<Int> {
+  List.filled_by(heard.size, at => heard[at] - wanted[at])
+}
+
+fn peak(samples: [Int]) -> Int { samples.map(sample => sample.abs()).max() else 0 }
+
+test "what's heard matches the plain version" (feeds: Feeds, spare: u8, seed: u8) {
+  bits = feeds.map(((_, bits)) => Int(bits))
+  size = 7 + 5 * bits.size + 4 * bits.sum() + spare
+  recordings = List.filled_by(feeds.size, feed => sounds.blocks(feeds[feed].0, 6, feed + seed))
+  (_, expected) = plain.send(size, bits, recordings.map(blocks => sounds.joined(blocks)))
+  packets = send(size, bits, recordings)
+  for feed in 0..feeds.size { expect hear(feed, packets) == expected[feed] }
+}
+
+test "every feed has the same delay, whatever its sound and its bits" {
+  expect earpiece.filter_delay == 24 and earpiece.delay == 56
+  recordings = [Sound.chord, :hiss, :noise, :clicks].map(sound => sounds.blocks(sound, 30))
+  packets = send(each(79, 120, 400), [4, 3, 2, 4], recordings)
+  for feed, blocks in recordings {
+    (heard, sent) = (hear(feed, packets), sounds.joined(blocks))
+    delays = List.filled_by(64, delay => sounds.energy(errors(heard, sounds.delayed(sent, delay))))
+    expect delays.find_min_by(error => error) == 24
+  }
+}
+
+test "with bits to spare, the sound comes back exactly" {
+  blocks = sounds.blocks(each(Sound.silence, :hiss, :tone, :chord), 30)
+  expect hear(0, send_alone(blocks, 15)) == sounds.delayed(sounds.joined(blocks), 24)
+}
+
+test "a chord's noise is 40 dB down at 4 bits a sample" {
+  blocks = sounds.blocks(:chord, 100)
+  sent = sounds.delayed(sounds.joined(blocks), 24)
+  expect 10_000 * sounds.energy(errors(hear(0, send_alone(blocks, 4)), sent)) < sounds.energy(sent)
+}
+
+test "sound at full scale clips, and never wraps" {
+  blocks = sounds.blocks(each(Sound.square, :rails, :lowest), 40)
+  sent = sounds.delayed(sounds.joined(blocks), 24)
+  heard = hear(0, send_alone(blocks, each(4, 6, 15)))
+  expect heard.has(-32_768)
+  for at in 24..sent.size { expect heard[at].sign() == sent[at].sign() }
+}
+
+test "silence after any sound is exactly silent, even on the fewest bits" {
+  blocks = sounds.blocks(each(Sound.all), 10) + sounds.blocks(:silence, 90)
+  expect peak(hear(0, send_alone(blocks, each(1, 2, 4)))[32 * 80..]) == 0
+}
+
+test "a muted feed falls silent, and comes back with the same delay" {
+  blocks = sounds.blocks(:chord, 100)
+  var sender = Sender(72, [1]), packet = List.filled(72, u8(0)), packets = List<List<u8>>()
+  for number, block in blocks {
+    sender.set_active(0, not (10 <= number < 60))
+    sender.encode([block], edit packet)
+    packets.push(packet)
+  }
+
+  heard = hear(0, packets)
+  expect peak(heard[32 * 40..32 * 60]) == 0
+  expect heard[32 * 62..] == sounds.delayed(sounds.joined(blocks), 24)[32 * 62..]
+}
+
+test "lost packets heal within 10 ms" (sound: Sound, bits: Bits, lost: [Bool; 20], seed: u8) {
+  packets = send_alone(sounds.blocks(sound, 50, seed), bits)
+  arrived = List.filled_by(50, n => if n < 20 and lost[n] { List<u8>() } else { packets[n] })
+  expect peak(errors(hear(0, arrived), hear(0, packets))[32 * (20 + 15)..]) <= 2
+}
+
+// After a loss the predictor's error is added to the sound, so some overshoot can't be avoided.
+test "the thump after a loss is under three times the sound's peak" {
+  hertz = each(60.0, 220.0, 700.0, 1100.0, 1500.0, 2100.0, 3000.0, 4300.0, 9000.0)
+  tone = List.filled_by(32 * 120, at => sounds.sine(hertz, 3000.0, at))
+  var packets = send_alone(sounds.in_blocks(tone), 5)
+  for n in 5..120 by each(2, 7, 11) { packets[n] = [] }
+  expect peak(hear(0, packets)) < 3 * 3000
+}
+
+test "a dead link fades to silence" {
+  packets = send_alone(sounds.blocks(each(Sound.all), 10), 4) + List.filled(50, List<u8>())
+  expect peak(hear(0, packets)[32 * 55..]) == 0
+}
+
+test "a packet is only played in its own turn" {
+  packets = send_alone(sounds.blocks(:tone, 8), 4)
+  var receiver = Receiver(0)
+  expect receiver.conceal() == [0; 32]
+  expect receiver.decode(packets[1]) succeeds
+  expect receiver.decode(packets[1]) fails :late(1)
+  expect receiver.decode(packets[4]) fails :early(2)
+  _ = receiver.conceal()
+  _ = receiver.conceal()
+  expect receiver.missed == 2
+  expect receiver.decode(packets[2]) fails :late(2)
+  expect receiver.decode(packets[4]) succeeds
+  expect receiver.missed == 0
+  receiver.restart()
+  expect receiver.decode(packets[0]) succeeds
+}
+
+test "stray packets change nothing that's heard" (strays: List<(u8, u8)>) {
+  packets = send_alone(sounds.blocks(:chord, 12), 4)
+  var receiver = Receiver(0), heard = List<Block>()
+  for turn, packet in packets {
+    for (at, stray) in strays {
+      if turn > 0 and at % 12 == turn and stray % 12 != turn {
+        expect receiver.decode(packets[stray % 12]) fails :early(_) | :late(_)
+      }
+    }
+
+    expect receiver.decode(packet[1..]) fails :damaged
+    heard.push(receiver.decode(packet))
+  }
+
+  expect sounds.joined(heard) == hear(0, packets)
+}
+
+test "turns carry on when the packet numbers wrap" {
+  numbered = [65_535, 0, 1].map(number => plain.with_checksum(concat([
+    u16(number).le_bytes(),
+    [1, 0, 0, 0, 0, 0],
+  ])))
+  var receiver = Receiver(0)
+  expect receiver.decode(numbered[0]) succeeds
+  expect receiver.decode(numbered[2]) fails :early(1)
+  expect receiver.decode(numbered[1]) succeeds
+  expect receiver.decode(numbered[0]) fails :late(2)
+}
+
+test "a feed that the link doesn't have is refused" {
+  var receiver = Receiver(1)
+  expect receiver.decode(send_alone(sounds.blocks(:tone, 1), 4)[0]) fails :no_such_feed
+}
+
+test "any bytes with a right checksum are played or refused" (bodies: List<[u8; 40]>, feed: Bool) {
+  var receiver = Receiver(Int(feed))
+  for number, body in bodies {
+    packet = plain.with_checksum(concat([u16(number).le_bytes(), [2], body]))
+    fits = plain.bits_in(packet, 0) + Int(feed) * plain.bits_in(packet, 1) <= 8 * 30
+    if fits {
+      expect receiver.decode(packet) succeeds
+    } else {
+      expect receiver.decode(packet) fails :damaged
+      _ = receiver.conceal()
+    }
+  }
+}
