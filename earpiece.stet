@@ -66,10 +66,33 @@ data Feed {
 // Makes a link with a feed for each guarantee, all of them active. A guarantee is the fewest bits
 // for each sample that the feed may get. This is the only call that allocates.
 pub fn Sender.new(packet_size: Size, guaranteed_bits: [Int]) -> Sender fails BadLink {
+  claim succeeds
+    == (guaranteed_bits.size <= 255
+      and guaranteed_bits.all(bits => 1 <= bits <= 15)
+      and 7 + guaranteed_bits.sum(bits => 5 + 4 * bits) <= packet_size)
+  claim if succeeds {
+    result.packet_size == packet_size and result.feed_count() == guaranteed_bits.size
+  }
+
+  claim if succeeds {
+    every feed in 0..guaranteed_bits.size {
+      result.is_active(feed) and result.bits_guaranteed(feed) == block_size * guaranteed_bits[feed]
+    }
+  }
+
   if guaranteed_bits.size > max_feeds { fail :too_many_feeds }
 
   var shares = List<Share>()
   for feed, bits in guaranteed_bits {
+    invariant shares.size == feed and every i in 0..feed {
+      1 <= guaranteed_bits[i] <= 15
+        and shares[i].is_active
+        and shares[i].guarantee == 4 * guaranteed_bits[i]
+    }
+
+    invariant 5 * feed + shares.sum(share => share.guarantee)
+      == guaranteed_bits[..feed].sum(each => 5 + 4 * each)
+
     if not (1 <= bits <= max_bits) { fail :bad_guarantee(feed) }
     shares.push(Share(bits * block_size / 8))
   }
@@ -92,8 +115,26 @@ pub fn Sender.set_active(edit self, feed: Size, is_active: Bool) {
   require feed < @feed_count()
   claim never allocates
   claim never frees
+  claim @has_terms_of(old self) and @is_active(feed) == is_active
+  claim every other in 0..@feed_count() {
+    other == feed or @is_active(other) == (old self).is_active(other)
+  }
 
   @shares[feed].is_active = is_active
+}
+
+// The fewest bits that the feed's samples get in a packet while it's active, all together.
+pub fn Sender.bits_guaranteed(self, feed: Size) -> Int {
+  require feed < @feed_count()
+
+  8 * @shares[feed].guarantee
+}
+
+// Whether two senders have the same packet size, feeds and guarantees.
+pub spec fn Sender.has_terms_of(self, other: Sender) -> Bool {
+  @packet_size == other.packet_size
+    and @feed_count() == other.feed_count()
+    and every feed in 0..@feed_count() { @bits_guaranteed(feed) == other.bits_guaranteed(feed) }
 }
 
 // The bits that the feed's samples got in the last packet, all together.
@@ -108,8 +149,28 @@ pub simd fn Sender.encode(edit self, blocks: [Block], edit packet: [u8]) {
   require blocks.size == @feed_count(), packet.size == @packet_size
   claim never allocates
   claim never frees
+  claim terminates
+  claim @has_terms_of(old self)
+  claim every feed in 0..@feed_count() { @is_active(feed) == (old self).is_active(feed) }
+
+  // The packet itself gives each active feed its guarantee, and has room for all that it gives.
+  claim every feed in 0..@feed_count() { 8 * packets.bytes_given(packet, feed) == @bits_sent(feed) }
+  claim every feed in 0..@feed_count() {
+    if @is_active(feed) {
+      @bits_sent(feed) >= @bits_guaranteed(feed)
+    } else {
+      @bits_sent(feed) == 0
+    }
+  }
+
+  claim packets.overhead(@feed_count()) + @shares.sum(share => share.bytes()) <= packet.size
 
   for index, edit feed in @feeds {
+    invariant @shares.size == old @shares.size and every i in 0..@shares.size {
+      @shares[i].guarantee == old @shares[i].guarantee
+        and @shares[i].is_active == old @shares[i].is_active
+    }
+
     feed.bands =
       feed.splitter.split(if @shares[index].is_active { blocks[index] } else { [0; block_size] })
     feed.survey = feed.predictor.survey(feed.bands)
@@ -120,6 +181,9 @@ pub simd fn Sender.encode(edit self, blocks: [Block], edit packet: [u8]) {
 
   var at = packets.codes_start(@feeds.size)
   for index, edit feed in @feeds {
+    invariant at == packets.codes_start(@shares.size) + @shares[..index].sum(share => share.bytes())
+    invariant every i in 0..index { packets.bytes_given(packet, i) == @shares[i].bytes() }
+
     setup = feed.survey.setup(@shares[index].widths)
     packets.put_setup(edit packet, index, setup)
     packets.put_codes(edit packet[at..], setup, feed.predictor.encode(setup, feed.bands))

@@ -49,11 +49,33 @@ inline fn quarter_bits(peak: Peak) -> i32 {
   i32(4 * highest) + (((peak * 4) >> highest) & 3)
 }
 
+// Whether the feed has its guarantee, or nothing at all if it's muted.
+pub spec fn Share.is_served(self) -> Bool {
+  if @is_active { @bytes() >= @guarantee } else { @bytes() == 0 }
+}
+
+// Whether two shares differ in nothing but their widths.
+spec fn Share.is_like(self, other: Share) -> Bool {
+  @guarantee == other.guarantee and @is_active == other.is_active and @needs == other.needs
+}
+
+spec fn Share.is_full(self) -> Bool { not @is_active or @bytes() == max_bytes }
+
 // Sets each share's widths.
 pub simd fn divide(edit shares: [Share], bytes: Size) {
-  require shares.sum(share => share.guarantee) <= bytes
+  proved require shares.sum(share => share.guarantee) <= bytes
+  claim every i in 0..shares.size { shares[i].is_like(old shares[i]) and shares[i].is_served() }
+  claim shares.sum(share => share.bytes()) <= bytes
+
+  // No byte is left over that an active feed could use.
+  claim shares.sum(share => share.bytes()) == bytes or every share in shares { share.is_full() }
 
   for i in 0..shares.size {
+    invariant every j in 0..shares.size { shares[j].is_like(old shares[j]) }
+    invariant every j in 0..i {
+      shares[j].is_served() and shares[j].bytes() <= shares[j].guarantee
+    }
+
     shares[i].widths = [0; band_count]
     pour(edit shares[i..i + 1], shares[i].guarantee)
   }
@@ -63,38 +85,102 @@ pub simd fn divide(edit shares: [Share], bytes: Size) {
 
 // Widens the neediest bands until the shares have that many bytes in all, or can't take any more.
 inline fn pour(edit shares: [Share], bytes: Size) {
-  var level: Level = 127
-  for power in reverse 0..8 {
-    lower = level - (i32(1) << power)
-    level = if bytes_at(shares, lower) <= bytes { lower } else { level }
-  }
+  proved require shares.sum(share => share.bytes()) <= bytes
+  claim every i in 0..shares.size { shares[i].grew_from(old shares[i]) }
+  claim shares.sum(share => share.bytes()) <= bytes
+  claim shares.sum(share => share.bytes()) == bytes or every share in shares { share.is_full() }
+
+  level = lowest_level(shares, bytes)
 
   // One level lower would take too many bytes. The last few go round the feeds, a band at a time,
   // so that two feeds with the same needs get nearly the same.
   var left = bytes - bytes_at(shares, level)
   for k in 0..band_count {
-    for edit share in shares {
+    invariant left >= 0 and shares.sum(share => share.bytes_at(level)) + left == bytes
+    invariant every j in 0..shares.size { shares[j].grew_from(old shares[j]) }
+    invariant every j in 0..shares.size {
+      shares[j].bytes_at(level - 1) == (old shares[j]).bytes_at(level - 1)
+    }
+
+    invariant every j in 0..shares.size {
+      shares[j].reaches(k, if left > 0 { level - 1 } else { level })
+    }
+
+    for i, edit share in shares {
+      invariant left >= 0 and shares.sum(each => each.bytes_at(level)) + left == bytes
+      invariant every j in 0..shares.size { shares[j].grew_from(old shares[j]) }
+      invariant every j in 0..shares.size {
+        shares[j].bytes_at(level - 1) == (old shares[j]).bytes_at(level - 1)
+      }
+
+      invariant every j in 0..shares.size {
+        shares[j].reaches(if j < i { k + 1 } else { k }, if left > 0 { level - 1 } else { level })
+      }
+
       width = share.width_at(k, level)
       extra = if left > 0 { share.width_at(k, level - 1) - width } else { 0 }
       share.widths[k] = width + extra
       left -= extra
     }
   }
+
+  spec reached = if left > 0 { level - 1 } else { level }
+  proof sum_same(shares, share => share.bytes(), share => share.bytes_at(level))
+  proof sum_same(shares, share => share.bytes(), share => share.bytes_at(reached))
+  prove shares.sum(share => share.bytes_at(level - 1))
+    == (old shares).sum(share => share.bytes_at(level - 1))
+  prove left == 0 or level == -128
+}
+
+spec fn Share.grew_from(self, before: Share) -> Bool {
+  @is_like(before) and @bytes() >= before.bytes() and (@is_active or @bytes() == before.bytes())
+}
+
+// Whether the noise of the first few bands is down to a level.
+spec fn Share.reaches(self, bands: Int, level: Level) -> Bool {
+  every k in 0..band_count { k >= bands or @widths[k] == @width_at(k, level) }
+}
+
+// Searches by halves for the lowest level that the bytes can pay for.
+inline fn lowest_level(shares: [Share], bytes: Size) -> Level {
+  proved require shares.sum(share => share.bytes()) <= bytes
+  claim result >= -128 and shares.sum(share => share.bytes_at(result)) <= bytes
+  claim result == -128 or shares.sum(share => share.bytes_at(result - 1)) > bytes
+
+  var level: Level = 127
+  for power in reverse 0..8 {
+    invariant level - (1 << power) >= -129 and shares.sum(share => share.bytes_at(level)) <= bytes
+    invariant level - (1 << power) == -129
+      or shares.sum(share => share.bytes_at(level - (1 << power))) > bytes
+
+    lower = level - (i32(1) << power)
+    level = if bytes_at(shares, lower) <= bytes { lower } else { level }
+  }
+
+  level
 }
 
 inline fn bytes_at(shares: [Share], level: Level) -> Int {
-  var bytes = 0
-  for share in shares {
-    var own: i32 = 0
-    for k in 0..band_count { own += share.width_at(k, level) }
-    bytes += own
-  }
+  claim result == shares.sum(share => share.bytes_at(level))
 
+  var bytes = 0
+  for share in shares { bytes += share.bytes_at(level) }
+  bytes
+}
+
+inline fn Share.bytes_at(self, level: Level) -> i32 {
+  claim result
+    == @width_at(0, level) + @width_at(1, level) + @width_at(2, level) + @width_at(3, level)
+
+  var bytes: i32 = 0
+  for k in 0..band_count { bytes += @width_at(k, level) }
   bytes
 }
 
 // The width that brings a band's noise down to a level, or the width that it has if that's more.
 inline fn Share.width_at(self, k: Int, level: Level) -> i32 {
+  require 0 <= k < band_count
+
   widest: i32 = if @is_active { max_width } else { 0 }
   max(@widths[k], min((@needs[k] - level + 3) >> 2, widest))
 }

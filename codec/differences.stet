@@ -33,7 +33,7 @@ pub data Setup {
 }
 
 // The size of a block's codes.
-pub inline fn Setup.bytes(self) -> Int { @bytes_before(band_count) }
+pub inline fn Setup.bytes(self) -> Int { @widths[0] + @widths[1] + @widths[2] + @widths[3] }
 
 pub inline fn Setup.bytes_before(self, band: Int) -> Int {
   var bytes = 0

@@ -28,8 +28,17 @@ pub inline fn overhead(feeds: FeedCount) -> Size { codes_start(feeds) + checksum
 
 pub inline fn codes_start(feeds: FeedCount) -> Size { header_size + setup_size * feeds }
 
+// The bytes of codes that a packet gives a feed, which is the sum of its four widths.
+pub spec fn bytes_given(packet: [u8], feed: Int) -> Int {
+  lower = Int(packet.get(3 + 5 * feed) else 0)
+  upper = Int(packet.get(4 + 5 * feed) else 0)
+  lower % 16 + lower / 16 + upper % 16 + upper / 16
+}
+
 pub inline fn put_setup(edit buffer: [u8], feed: FeedCount, setup: Setup) {
   require codes_start(feed) + setup_size <= buffer.size
+  claim bytes_given(buffer, feed) == setup.bytes()
+  claim every i in 0..codes_start(feed) { buffer[i] == old buffer[i] }
 
   at = codes_start(feed)
   (widths, octaves, modes) = (setup.widths, setup.octaves, setup.modes)
@@ -74,6 +83,7 @@ inline fn put_word(edit buffer: [u8], word: u64) {
 // Fills in all but the setups and the codes, which end at `codes_end`.
 pub inline fn seal(edit packet: [u8], number: u16, feeds: FeedCount, codes_end: Size) {
   require codes_start(feeds) <= codes_end, codes_end + checksum_size <= packet.size
+  claim every i in header_size..codes_end { packet[i] == old packet[i] }
 
   end = packet.size - checksum_size
   packet.store_le16(0, number)
