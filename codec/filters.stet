@@ -7,6 +7,8 @@
 
 must not panic
 
+part exact_delay
+
 pub const block_size = 32
 pub const band_count = 4
 pub const band_size = block_size / band_count
@@ -35,6 +37,8 @@ pub type Splitter {
 pub fn Splitter.new() -> Splitter { Splitter {} }
 
 pub simd fn Splitter.split(edit self, block: Block) -> Bands {
+  claim @did_split(old self, block, result)
+
   var samples: [Within<1 << 15>; block_size] = [0; block_size]
   for i in 0..block_size { samples[i] = block[i] }
   (low, high) = @whole.run(samples)
@@ -57,6 +61,8 @@ pub type Merger {
 pub fn Merger.new() -> Merger { Merger {} }
 
 pub simd fn Merger.merge(edit self, bands: Bands) -> Block {
+  claim @did_merge(old self, bands, result)
+
   var rows: [Row<band_limit, band_size>; band_count] = [[0; band_size]; band_count]
   for band in 0..band_count {
     for i in 0..band_size { rows[band][i] = bands[i][band] }
@@ -86,6 +92,12 @@ inline fn Split.run(
   edit self,
   samples: Row<limit, 2 * n>,
 ) -> (Row<limit * 5 / 2, n>, Row<limit * 5 / 2, n>) {
+  claim @follows(old self)
+  claim every t in 0..2 * n { @input(t) == samples[t] }
+  claim every i in 0..n {
+    result.0[i] == @low(old self, i) and result.1[i] == @highs[i]
+  }
+
   var evens: Row<limit, n> = [0; n], odds: Row<limit, n> = [0; n]
   for i in 0..n { (evens[i], odds[i]) = (samples[2 * i], samples[2 * i + 1]) }
 
@@ -107,6 +119,9 @@ inline fn Split.run(
 type Merge<limit, n> { highs: Row<limit, n> = [0; n], odds: Row<2 * limit, n> = [0; n] }
 
 inline fn Merge.run(edit self, lows: Row<limit, n>, highs: Row<limit, n>) -> Row<4 * limit, 2 * n> {
+  claim every i in 0..n { @low(old self, i) == lows[i] and @highs[i] == highs[i] }
+  claim every t in 0..2 * n { result[t] == @output(old self, t) }
+
   var odds: Row<2 * limit, n> = [0; n], samples: Row<4 * limit, 2 * n> = [0; 2 * n]
   for i in 0..n { odds[i] = lows[i] - ((filtered(@highs, highs, i) + 16) >> 5) }
   for i in 0..n {
