@@ -43,7 +43,12 @@ BadLink is Shown {
 }
 
 // Returns the nearest sample that fits in 16 bits. Use it on the sum of a mix.
-pub fn clip(sample: Int) -> i16 { i16(sample.clamp(-32_768, 32_767)) }
+pub fn clip(sample: Int) -> i16 {
+  claim every other: i16 { (sample - result).abs() <= (sample - other).abs() }
+  claim never allocates
+
+  i16(sample.clamp(-32_768, 32_767))
+}
 
 // The sending end of a link. It can't be copied, since a copy would allocate.
 pub unique type Sender {
@@ -231,6 +236,12 @@ pub fn Receiver.new(feed: Size) -> Receiver { Receiver { feed } }
 pub simd fn Receiver.decode(edit self, packet: [u8]) -> Block fails Refusal {
   claim never allocates
   claim never frees
+  claim terminates
+  claim if fails { identical(self, old self) }
+
+  // A packet is only played in its own turn, and takes exactly one.
+  claim if succeeds { old @due is none or old @due == packet.le16(0) }
+  claim if succeeds { packet.le16(0) is some(number) and @due == number +% 1 }
 
   opened = packets.open(packet) else fail :damaged
   if @feed >= opened.feeds { fail :no_such_feed }
@@ -249,6 +260,8 @@ pub simd fn Receiver.decode(edit self, packet: [u8]) -> Block fails Refusal {
 pub fn Receiver.conceal(edit self) -> Block {
   claim never allocates
   claim never frees
+  claim terminates
+  claim if old @due is some(due) { @due == due +% 1 } else { @due is none }
 
   if @due is some(due) { @due = due +% 1 }
   @missed = @missed.saturating_add(1)

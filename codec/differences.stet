@@ -190,6 +190,34 @@ inline fn advance(
   ((sixteenths(level, keep) + next).clamp(-level_limit, level_limit), next)
 }
 
+// Why a loss heals. However far apart two predictors are, a sample that both get takes 3/16 off the
+// gap, until only rounding is left. That's a gap of 96, or under half of a sample's lowest bit.
+pub proof fn gap_shrinks(
+  a: (Level, Trend),
+  b: (Level, Trend),
+  keep: Keep,
+  carry: Carry,
+  difference: Difference,
+) {
+  claim 16
+      * gap(advance(a.0, a.1, keep, carry, difference), advance(b.0, b.1, keep, carry, difference))
+    <= 13 * gap(a, b) + 3 * 96
+
+  prove 16 * (sixteenths(a.0, keep) - sixteenths(b.0, keep)).abs()
+      <= 13 * (a.0 - b.0).abs() + 16 by {
+    cases keep
+  }
+
+  prove 16 * (sixteenths(a.1, carry) - sixteenths(b.1, carry)).abs()
+      <= 12 * (a.1 - b.1).abs() + 16 by {
+    cases carry
+  }
+}
+
+spec fn gap(a: (Level, Trend), b: (Level, Trend)) -> Int {
+  (a.0 - b.0).abs() + 16 * (a.1 - b.1).abs()
+}
+
 // Returns the code for the step that a difference falls in, or the nearest code if it's beyond
 // them.
 inline fn quantize(difference: i32, step: Step, width: Width) -> Code {
