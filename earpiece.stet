@@ -69,7 +69,7 @@ data Feed {
 }
 
 // Makes a link with a feed for each guarantee, all of them active. A guarantee is the fewest bits
-// for each sample that the feed may get. This is the only call that allocates.
+// for each sample that the feed may get. All of its memory is allocated here.
 pub fn Sender.new(packet_size: Size, guaranteed_bits: [Int]) -> Sender fails BadLink {
   claim succeeds
     == (guaranteed_bits.size <= 255
@@ -94,9 +94,6 @@ pub fn Sender.new(packet_size: Size, guaranteed_bits: [Int]) -> Sender fails Bad
         and shares[i].is_active
         and shares[i].guarantee == 4 * guaranteed_bits[i]
     }
-
-    invariant 5 * feed + shares.sum(share => share.guarantee)
-      == guaranteed_bits[..feed].sum(each => 5 + 4 * each)
 
     if not (1 <= bits <= max_bits) { fail :bad_guarantee(feed) }
     shares.push(Share(bits * block_size / 8))
@@ -171,11 +168,6 @@ pub simd fn Sender.encode(edit self, blocks: [Block], edit packet: [u8]) {
   claim packets.overhead(@feed_count()) + @shares.sum(share => share.bytes()) <= packet.size
 
   for index, edit feed in @feeds {
-    invariant @shares.size == old @shares.size and every i in 0..@shares.size {
-      @shares[i].guarantee == old @shares[i].guarantee
-        and @shares[i].is_active == old @shares[i].is_active
-    }
-
     feed.bands =
       feed.splitter.split(if @shares[index].is_active { blocks[index] } else { [0; block_size] })
     feed.survey = feed.predictor.survey(feed.bands)
@@ -186,6 +178,7 @@ pub simd fn Sender.encode(edit self, blocks: [Block], edit packet: [u8]) {
 
   var at = packets.codes_start(@feeds.size)
   for index, edit feed in @feeds {
+    // The codes take just the bytes that the budget gave out, which is why they fit.
     invariant at == packets.codes_start(@shares.size) + @shares[..index].sum(share => share.bytes())
     invariant every i in 0..index { packets.bytes_given(packet, i) == @shares[i].bytes() }
 

@@ -71,7 +71,6 @@ pub simd fn divide(edit shares: [Share], bytes: Size) {
   claim shares.sum(share => share.bytes()) == bytes or every share in shares { share.is_full() }
 
   for i in 0..shares.size {
-    invariant every j in 0..shares.size { shares[j].is_like(old shares[j]) }
     invariant every j in 0..i {
       shares[j].is_served() and shares[j].bytes() <= shares[j].guarantee
     }

@@ -199,19 +199,14 @@ pub proof fn gap_shrinks(
   carry: Carry,
   difference: Difference,
 ) {
-  claim 16
-      * gap(advance(a.0, a.1, keep, carry, difference), advance(b.0, b.1, keep, carry, difference))
-    <= 13 * gap(a, b) + 3 * 96
+  spec next_a = advance(a.0, a.1, keep, carry, difference)
+  spec next_b = advance(b.0, b.1, keep, carry, difference)
 
-  prove 16 * (sixteenths(a.0, keep) - sixteenths(b.0, keep)).abs()
-      <= 13 * (a.0 - b.0).abs() + 16 by {
-    cases keep
-  }
+  claim 16 * gap(next_a, next_b) <= 13 * gap(a, b) + 3 * 96
 
-  prove 16 * (sixteenths(a.1, carry) - sixteenths(b.1, carry)).abs()
-      <= 12 * (a.1 - b.1).abs() + 16 by {
-    cases carry
-  }
+  // Each part fades by itself, and clipping never moves two values further apart.
+  prove 16 * (sixteenths(a.0, keep) - sixteenths(b.0, keep)).abs() <= 13 * (a.0 - b.0).abs() + 16
+  prove 16 * (sixteenths(a.1, carry) - sixteenths(b.1, carry)).abs() <= 12 * (a.1 - b.1).abs() + 16
 }
 
 spec fn gap(a: (Level, Trend), b: (Level, Trend)) -> Int {
