@@ -17,3 +17,14 @@
 5. A lost packet heals by itself, and the mix is soon as if nothing had been lost.
 6. Nothing is allocated while sound is running.
 7. No sound and no packet, however damaged, crashes either end.
+
+## Other rules
+- A guarantee counts only the bits of a feed's samples. Its 5 bytes of setup are extra, and are sent
+  even while it's muted.
+- Spare bits go to the loudest differences, and favor the bands below 12 kHz. So a quiet feed beside
+  loud ones gets just its guarantee. No feed gets more than 15 bits a sample.
+- A band's need rises at once, and falls by about 1.5 dB in each packet.
+- Each packet gives every band its first step, which then adjusts itself from sample to sample.
+- Muting takes effect in the next packet, with no fade.
+- A receiver is silent before its first packet, and dies away to silence when packets stop.
+- Packet numbers wrap after 65,536, so one that's half of that or more ahead counts as late.
