@@ -1,4 +1,4 @@
-import earpiece { Block, Receiver, Sender }
+import earpiece { Block, Receiver, Refusal, Sender }
 import ./plain
 import ./sounds { Sound }
 
@@ -125,6 +125,9 @@ test "a packet is only played in its own turn" {
   receiver.restart()
   expect receiver.decode(packets[0]) succeeds
 }
+
+expect "{Refusal.late(1)}" == "the packet is 1 turn late"
+expect "{Refusal.early(2)}" == "the packet is 2 turns early"
 
 test "stray packets change nothing that's heard" (strays: List<(u8, u8)>) {
   packets = send_alone(sounds.blocks(:chord, 12), 4)

@@ -1,4 +1,4 @@
-import earpiece { Block, Sender }
+import earpiece { BadLink, Sender }
 import ./plain
 import ./sounds { Sound }
 
@@ -36,7 +36,7 @@ test "every packet fits, and every active feed has its bits" (
     var total = 0, active = 0
     for feed in 0..feeds.size {
       sent = plain.bits_in(packet, feed)
-      expect sent == sender.bits_sent(feed)
+      expect sent == sender.bits_sent(feed) and sender.bits_guaranteed(feed) == 32 * bits[feed]
       expect if sender.is_active(feed) { sent >= 32 * bits[feed] } else { sent == 0 }
       total += sent
       active += Int(sender.is_active(feed))
@@ -54,6 +54,9 @@ test "a link that couldn't keep its promises is refused" {
   expect Sender(500, [4, each(0, 16, -1, Int.max_value())]) fails :bad_guarantee(1)
   expect Sender(9000, List.filled(256, 1)) fails :too_many_feeds
 }
+
+expect "{BadLink.packet_too_small(49)}" == "these guarantees need a packet of at least 49 bytes"
+expect "{BadLink.bad_guarantee(1)}" == "feed 1's guarantee has to be from 1 to 15 bits a sample"
 
 // The sum of a mix, and its sample.
 test earpiece.clip {
