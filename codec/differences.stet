@@ -61,6 +61,10 @@ const carries: [[Carry; band_count]; 4] = [
   [-6, -12, -12, -12],
 ]
 
+// In the lowest band, this mode makes the loudest thump after a loss, so it has to beat the modes
+// before it by a clear margin. Near 3 kHz it would otherwise win by the luck of a block's phase.
+const ringing_mode = 2
+
 // The predictor works in 256ths of a sample, so that what its rounding leaves can't be heard.
 const fraction_bits = 8
 const level_limit = band_limit << fraction_bits
@@ -109,8 +113,11 @@ pub simd fn Predictor.survey(self, bands: Bands) -> Survey {
   var best = Survey { modes: [0; band_count], peaks: peaks[0] }
   for mode in 1..4 {
     for k in 0..band_count {
-      best.modes[k] = if peaks[mode][k] < best.peaks[k] { Mode(mode) } else { best.modes[k] }
-      best.peaks[k] = min(best.peaks[k], peaks[mode][k])
+      peak = peaks[mode][k]
+      margin = if (mode == ringing_mode) & (k == 0) { peak >> 2 } else { 0 }
+      is_better = peak + margin < best.peaks[k]
+      best.modes[k] = if is_better { Mode(mode) } else { best.modes[k] }
+      best.peaks[k] = if is_better { peak } else { best.peaks[k] }
     }
   }
 

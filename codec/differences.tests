@@ -14,9 +14,8 @@ test "any blocks in any setup match the plain version" (blocks: List<(Setup, Ban
     expect sender == receiver
     for k in 0..4 {
       samples = band_of(bands, k)
-      peaks = List.filled_by(4, mode => models[k].peak(samples, mode))
-      expect Int(survey.peaks[k]) == peaks.min()
-      expect Int(survey.modes[k]) == peaks.find_min_by(peak => peak)
+      mode = models[k].best_mode(samples)
+      expect survey.modes[k] == mode and survey.peaks[k] == models[k].peak(samples, mode)
       expect (codes.map(row => Int(row[k])), band_of(heard, k))
         == models[k].code(samples, setup.widths[k], setup.octaves[k], setup.modes[k])
     }

@@ -64,6 +64,15 @@ pub fn Band.peak(self, samples: [Int], mode: Int) -> Int {
   peak
 }
 
+// The mode with the lowest peak. The lowest band only tries mode 2 if it's clearly better than the
+// two before it.
+pub fn Band.best_mode(self, samples: [Int]) -> Int {
+  peaks = List.filled_by(4, mode => @peak(samples, mode))
+  may_ring = @index > 0 or 5 * peaks[2] / 4 < min(peaks[0], peaks[1])
+  modes = [0, 1, 2, 3].filter(mode => mode != 2 or may_ring)
+  modes.min_by(mode => peaks[mode]) else panic("there are modes")
+}
+
 // Codes a block, and returns the codes and the samples that they stand for.
 pub fn Band.code(
   edit self,
@@ -162,8 +171,7 @@ pub fn send(
     blocks = bands.map(samples => copy samples[8 * number..8 * number + 8])
     var modes = List<Int>(), peaks = List<Int>()
     for band, block in blocks {
-      mode =
-        [0, 1, 2, 3].min_by(mode => coders[band].peak(block, mode)) else panic("there are modes")
+      mode = coders[band].best_mode(block)
       modes.push(mode)
       peaks.push(coders[band].peak(block, mode))
       needs[band] = next_need(needs[band], peaks[band], band % 4)

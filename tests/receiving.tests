@@ -104,6 +104,16 @@ test "the thump after a loss is under three times the sound's peak" {
   expect peak(hear(0, packets)) < 3 * 3000
 }
 
+// The lowest band has about four samples of each cycle here, and which ones they are drifts slowly.
+// That once let the mode that rings longest win by luck, for peaks of 9,471 and 10,040 at 2,998 Hz.
+test "a tone near 3 kHz thumps no louder than the others" {
+  hertz = each(2990.0, 2998.0, 3004.0, 3114.0)
+  tone = List.filled_by(32 * 300, at => sounds.sine(hertz, 3000.0, at))
+  var packets = send_alone(sounds.in_blocks(tone), each(1, 2, 5, 15))
+  for n in 5..300 by each(2, 17) { packets[n] = [] }
+  expect peak(hear(0, packets)) < 3 * 3000
+}
+
 test "a dead link fades to silence" {
   packets = send_alone(sounds.blocks(each(Sound.all), 10), 4) + List.filled(50, List<u8>())
   expect peak(hear(0, packets)[32 * 55..]) == 0
