@@ -86,16 +86,28 @@ pub fn Band.code(
   for sample in samples {
     predicted = divided(@kept(@level) + @carried(@trend, mode), 256)
     code = ((sample - predicted).floor_div(step) + count / 2).clamp(0, count - 1)
-    difference = if width == 0 { 0 } else { (code - count / 2) * step + step / 2 }
-    @trend = (@carried(@trend, mode) + 256 * difference).clamp(-409_600 * 256, 409_600 * 256)
-    @level = (@kept(@level) + @trend).clamp(-204_800 * 256, 204_800 * 256)
-    if width >= 3 and (code == 0 or code == count - 1) { step = min(step + step / 4, 32_768) }
-    if (width == 2 and code is 1 | 2) or (width == 3 and code is 3 | 4) { step -= step / 8 }
     codes.push(code)
-    heard.push(divided(@level, 256))
+    heard.push(@play(code, edit step, width, mode))
   }
 
   (codes, heard)
+}
+
+// Returns the sample that a code stands for, and adjusts the step for the next one.
+fn Band.play(edit self, code: Int, edit step: Int, width: Int, mode: Int) -> Int {
+  count = 2.pow(width)
+  difference = if width == 0 { 0 } else { (code - count / 2) * step + step / 2 }
+  @trend = (@carried(@trend, mode) + 256 * difference).clamp(-409_600 * 256, 409_600 * 256)
+  @level = (@kept(@level) + @trend).clamp(-204_800 * 256, 204_800 * 256)
+  if width >= 3 and (code == 0 or code == count - 1) { step = min(step + step / 4, 32_768) }
+  if (width == 2 and code is 1 | 2) or (width == 3 and code is 3 | 4) { step -= step / 8 }
+  divided(@level, 256)
+}
+
+// Returns a sample for which no code came.
+fn Band.fade(edit self) -> Int {
+  (@level, @trend) = (@kept(@level), 0)
+  divided(@level, 256)
 }
 
 // A band's need, given what it was and the next block's peak difference.
@@ -156,14 +168,20 @@ pub fn packet(size: Size, number: Int, parts: [Part]) -> List<u8> {
 
 pub fn with_checksum(bytes: [u8]) -> List<u8> { concat([bytes, crc.crc32c(0, bytes).le_bytes()]) }
 
-// Sends whole recordings of 32 samples for each packet, with every feed active. It returns the
-// packets, and what each feed's listener hears.
+// Sends whole recordings of 32 samples for each packet. `is_active` is given a packet's number and
+// a feed. It returns the packets, and what each feed's listener hears if none is lost.
 pub fn send(
   size: Size,
   guaranteed_bits: [Int],
   feeds: [List<Int>],
+  is_active: fn(Int, Int) -> Bool,
 ) -> (List<List<u8>>, List<List<Int>>) {
-  bands = feeds.flat_map(samples => split(samples))
+  var bands = List<List<Int>>()
+  for feed, samples in feeds {
+    sent = List.filled_by(samples.size, i => if is_active(i / 32, feed) { samples[i] } else { 0 })
+    bands.append(split(sent))
+  }
+
   var coders = List.filled_by(bands.size, band => Band { index: band % 4 })
   var needs = List.filled(bands.size, 0), heard = List.filled(bands.size, List<Int>())
   var packets = List<List<u8>>()
@@ -178,7 +196,8 @@ pub fn send(
     }
 
     guarantees = guaranteed_bits.map(bits => 4 * bits)
-    given = widths(needs, guarantees, feeds.map(_ => true), size - 7 - 5 * feeds.size)
+    active = List.filled_by(feeds.size, feed => is_active(number, feed))
+    given = widths(needs, guarantees, active, size - 7 - 5 * feeds.size)
     var parts = feeds.map(_ => Part { widths: [], octaves: [], modes: [], codes: [] })
     for band, block in blocks {
       var octave = 0
@@ -202,3 +221,64 @@ pub fn send(
 pub fn bits_in(packet: [u8], feed: Int) -> Int {
   8 * packet[3 + 5 * feed..5 + 5 * feed].sum(byte => Int(byte) % 16 + Int(byte) / 16)
 }
+
+fn get_bits(bytes: [u8], start: Int, count: Int) -> Int {
+  var number = 0
+  for bit in reverse start..start + count {
+    number = 2 * number + ((Int(bytes[bit / 8]) >> (bit % 8)) & 1)
+  }
+
+  number
+}
+
+pub type Verdict = played | damaged | no_such_feed | early(Int) | late(Int)
+
+// The receiving end of one feed. It keeps all of its bands, and merges them when it's asked.
+pub data Listener {
+  feed: Int,
+  due: Int? = none,
+  missed: Int = 0,
+  coders: List<Band> = List.filled_by(4, index => Band { index }),
+  bands: List<List<Int>> = [[], [], [], []],
+}
+
+pub fn Listener.offer(edit self, bytes: [u8]) -> Verdict {
+  if bytes.size < 7 or bytes != with_checksum(bytes[..bytes.size - 4]) { return :damaged }
+  (number, feeds) = (get_bits(bytes, 0, 16), get_bits(bytes, 16, 8))
+  if bytes.size < 7 + 5 * feeds { return :damaged }
+  if @feed >= feeds { return :no_such_feed }
+  ahead = (number - (@due else number)).floor_mod(65_536)
+  if ahead >= 32_768 { return :late(65_536 - ahead) }
+  if ahead > 0 { return :early(ahead) }
+
+  var start = 24 + 40 * feeds
+  for earlier in 0..@feed { start += bits_in(bytes, earlier) }
+  if start + bits_in(bytes, @feed) > 8 * (bytes.size - 4) { return :damaged }
+
+  setup = 24 + 40 * @feed
+  for band in 0..4 {
+    width = get_bits(bytes, setup + 4 * band, 4)
+    mode = get_bits(bytes, setup + 32 + 2 * band, 2)
+    var step = 2.pow(get_bits(bytes, setup + 16 + 4 * band, 4))
+    for _ in 0..8 {
+      @bands[band].push(@coders[band].play(get_bits(bytes, start, width), edit step, width, mode))
+      start += width
+    }
+  }
+
+  @due = (number + 1) % 65_536
+  @missed = 0
+  :played
+}
+
+pub fn Listener.conceal(edit self) {
+  @due = @due.map(number => (number + 1) % 65_536)
+  @missed += 1
+  for band in 0..4 {
+    for _ in 0..8 { @bands[band].push(@coders[band].fade()) }
+  }
+}
+
+pub fn Listener.restart(edit self) { @due = none }
+
+pub fn Listener.heard(self) -> List<Int> { merge(@bands) }

@@ -35,7 +35,8 @@ test "what's heard matches the plain version" (feeds: Feeds, spare: u8, seed: u8
   bits = feeds.map(((_, bits)) => Int(bits))
   size = 7 + 5 * bits.size + 4 * bits.sum() + spare
   recordings = List.filled_by(feeds.size, feed => sounds.blocks(feeds[feed].0, 6, feed + seed))
-  (_, expected) = plain.send(size, bits, recordings.map(blocks => sounds.joined(blocks)))
+  (_, expected) =
+    plain.send(size, bits, recordings.map(blocks => sounds.joined(blocks)), (_, _) => true)
   packets = send(size, bits, recordings)
   for feed in 0..feeds.size { expect hear(feed, packets) == expected[feed] }
 }

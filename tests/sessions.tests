@@ -1,0 +1,143 @@
+// Compares both ends with the plain version, through mutes, losses, late joins and restarts.
+import earpiece { Block, Receiver, Sender }
+import random
+import ./plain { Listener, Verdict }
+import ./sounds { Sound }
+
+// A real receiver and a plain one, which are given the same calls.
+data Twins { real: Receiver, model: Listener, heard: List<Block> = [] }
+
+fn Twins.new(feed: Size) -> Twins { Twins { real: Receiver(feed), model: Listener { feed } } }
+
+fn Twins.decode(edit self, packet: [u8]) -> Verdict {
+  block = @real.decode(packet) catch refusal {
+    return match refusal {
+      :damaged => :damaged
+      :no_such_feed => :no_such_feed
+      :early(count) => :early(count)
+      :late(count) => :late(count)
+    }
+  }
+
+  @heard.push(block)
+  :played
+}
+
+// Takes one turn. An empty packet stands for one that was lost.
+fn Twins.play(edit self, packet: [u8]) {
+  verdict = @decode(packet)
+  expect verdict == @model.offer(packet)
+  if verdict != :played {
+    @heard.push(@real.conceal())
+    @model.conceal()
+  }
+
+  expect @real.due.map(due => Int(due)) == @model.due and @real.missed == @model.missed
+}
+
+fn Twins.restart(edit self) {
+  @real.restart()
+  @model.restart()
+}
+
+fn Twins.expect_same_sound(self) { expect sounds.joined(@heard) == @model.heard() }
+
+type Bits = Int where 1 <= it <= 15
+
+// Returns a real sender's packets, once they've been compared with the plain version's.
+fn send(
+  feeds: [(Sound, Bits)],
+  spare: Size,
+  turns: Size,
+  is_active: fn(Int, Int) -> Bool,
+) -> List<List<u8>> {
+  bits = feeds.map(((_, bits)) => Int(bits))
+  size = 7 + 5 * bits.size + 4 * bits.sum() + spare
+  recordings = List.filled_by(feeds.size, feed => sounds.blocks(feeds[feed].0, turns, feed + spare))
+  var sender = Sender(size, bits), packets = List.filled(turns, List.filled(size, u8(0xff)))
+  for turn, edit packet in packets {
+    for feed in 0..feeds.size { sender.set_active(feed, is_active(turn, feed)) }
+    sender.encode(recordings.map(blocks => blocks[turn]), edit packet)
+  }
+
+  (expected, _) = plain.send(size, bits, recordings.map(blocks => sounds.joined(blocks)), is_active)
+  expect packets == expected
+  packets
+}
+
+// What can go wrong in one turn. A stray is another turn's packet.
+type Mishap = lost | flipped(u16) | cut(u8) | stray(u8) | restarted_on(u8)
+data Turn { muted: [Bool; 6], mishap: Mishap? }
+type Turns = List<Turn> where it.size <= 24
+type Feeds = List<(Sound, Bits)> where 1 <= it.size <= 6
+
+test "any session matches the plain version" (feeds: Feeds, spare: u8, turns: Turns) {
+  packets = send(feeds, spare, turns.size, (turn, feed) => not turns[turn].muted[feed])
+
+  // The last of these listens to a feed that the link doesn't have.
+  for feed in 0..=feeds.size {
+    var twins = Twins(feed)
+    for number, turn in turns {
+      var packet = copy packets[number]
+      match turn.mishap {
+        none => {}
+        :lost => packet.clear()
+        :flipped(bit) => packet[Int(bit) / 8 % packet.size] ^= u8(1) << (bit % 8)
+        :cut(size) => packet.truncate(size)
+        :stray(other) => packet = copy packets[other % packets.size]
+        :restarted_on(other) => {
+          twins.restart()
+          packet = copy packets[(number + other) % packets.size]
+        }
+      }
+
+      twins.play(packet)
+    }
+
+    twins.expect_same_sound()
+  }
+}
+
+test "long and wide sessions match the plain version, through mutes, losses and late joins" {
+  set_time_limit(120s)
+  (feed_count, turns) = each((2, 400), (9, 60), (40, 12))
+  var rng = random.new(feed_count)
+  feeds = List.filled_by(feed_count, feed => (Sound.all[(feed + 3) % 9], Bits(rng.between(1, 8))))
+  packets = send(feeds, 2 * feed_count, turns, (turn, feed) => (turn + 7 * feed) % 50 < 35)
+  for feed in 0..feed_count {
+    var twins = Twins(feed)
+    joined = rng.below(turns / 3)
+    for turn in joined..turns {
+      // There are single losses, and outages that are long enough to fade to silence.
+      is_lost = rng.chance(0.15) or turn % 200 >= 170
+      twins.play(if is_lost { List<u8>() } else { packets[turn] })
+    }
+
+    twins.expect_same_sound()
+  }
+}
+
+test "the most feeds that a link can have match the plain version" {
+  set_time_limit(120s)
+  feeds = List.filled_by(255, feed => (Sound.all[feed % 9], Bits(1)))
+  packets = send(feeds, 20, 4, (turn, feed) => (turn + feed) % 40 != 0)
+  for feed in [0, 39, 127, 128, 254] {
+    var twins = Twins(feed)
+    for packet in [packets[0], packets[1], [], packets[3]] { twins.play(packet) }
+    twins.expect_same_sound()
+  }
+}
+
+// These reach setups and overloads that no sender would choose.
+test "any bytes with a right checksum sound as the plain version says" (
+  first: u16,
+  bodies: List<[u8; 70]>,
+  feed: Bool,
+) {
+  var twins = Twins(Int(feed))
+  for turn, body in bodies {
+    twins.play(plain.with_checksum(concat([(first +% u16.wrap(turn)).le_bytes(), [2], body])))
+  }
+
+  twins.expect_same_sound()
+}
