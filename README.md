@@ -70,7 +70,10 @@ send and 0.2 µs each to play, out of the 667 µs that a packet lasts.
 ## What's only tested
 - The packets and the sound that's heard match a plain version of the codec (tests/plain.tests).
   That covers coding the differences, packing the codes, and which band gets the spare bits.
-- From end to end, every feed has the same delay, and sound at full scale keeps its sign.
+- From end to end, every feed has the same delay.
+- At any bits, a sample that's coded past a rail is heard as that rail. From 4 bits up, sound at full
+  scale also keeps its sign. Below that, coarse codes can change it without any wrap: in random
+  samples at the rails, and at 1 bit, within 3 samples of a square wave's edge.
 - Within 10 ms of a loss, the sound is within 2 of what it would have been, out of 32,767. A loss is
   still a click, which on pure tones stays under three times the tone's peak.
 - A whole packet is played when its turn comes, and one that's cut short or has a flipped bit is

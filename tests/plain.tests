@@ -36,8 +36,12 @@ pub fn split(samples: [Int]) -> List<List<Int>> {
   [first, second, third, fourth]
 }
 
+pub fn merge_unclipped(bands: [List<Int>]) -> List<Int> {
+  join(join(bands[0], bands[1]), join(bands[3], bands[2]))
+}
+
 pub fn merge(bands: [List<Int>]) -> List<Int> {
-  join(join(bands[0], bands[1]), join(bands[3], bands[2])).map(x => x.clamp(-32_768, 32_767))
+  merge_unclipped(bands).map(x => x.clamp(-32_768, 32_767))
 }
 
 // One band's predictor, in 256ths of a sample.

@@ -66,9 +66,33 @@ test "a chord's noise is 40 dB down at 4 bits a sample" {
 test "sound at full scale clips, and never wraps" {
   blocks = sounds.blocks(each(Sound.square, :rails, :lowest), 40)
   sent = sounds.delayed(sounds.joined(blocks), 24)
-  heard = hear(0, send_alone(blocks, each(4, 6, 15)))
+  heard = hear(0, send_alone(blocks, each(4..16)))
   expect heard.has(-32_768)
   for at in 24..sent.size { expect heard[at].sign() == sent[at].sign() }
+}
+
+// At 1 bit the upper bands get next to nothing, which blurs an edge. A wrap would show between
+// them.
+test "a square wave at full scale keeps its sign below 4 bits, but for blurred edges at 1 bit" {
+  (bits, blur) = each((1, 3), (2, 0), (3, 0))
+  half = each(7, 16, 35, 50, 333)
+  square = List.filled_by(32 * 40, at => if at / half % 2 == 0 { 32_767 } else { -32_768 })
+  heard = hear(0, send_alone(sounds.in_blocks(square), bits))
+  expect heard.has(32_767) and heard.has(-32_768)
+  for at, sample in heard[24..] {
+    if blur <= at % half < half - blur { expect sample.sign() == square[at].sign() }
+  }
+}
+
+// Coarse codes can change a sample's sign too. So to tell them from a wrap, this looks at what the
+// codes add up to in numbers that have no limit.
+test "at any bits, a sum that passes a rail is heard as that rail" {
+  packets = send_alone(sounds.blocks(each(Sound.square, :rails), 40), each(1..16))
+  var model = plain.Listener { feed: 0 }
+  for packet in packets { expect model.offer(packet) == :played }
+  sums = plain.merge_unclipped(model.bands)
+  expect sums.any(sum => sum > 32_767) and sums.any(sum => sum < -32_768)
+  expect hear(0, packets) == sums.map(sum => sum.clamp(-32_768, 32_767))
 }
 
 test "silence after any sound is exactly silent, even on the fewest bits" {
