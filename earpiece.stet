@@ -236,6 +236,14 @@ pub simd fn Receiver.decode(edit self, packet: [u8]) -> Block fails Refusal {
   claim if succeeds { old @due is none or old @due == packet.le16(0) }
   claim if succeeds { packet.le16(0) is some(number) and @due == number +% 1 }
 
+  // A whole packet is always played when its turn comes.
+  claim succeeds
+    == (packets.is_sealed(packet)
+      and packets.has_feed(packet, @feed)
+      and (old @due is none or old @due == packet.le16(0)))
+  claim @feed == old @feed
+  claim if succeeds { @missed == 0 }
+
   opened = packets.open(packet) else fail :damaged
   if @feed >= opened.feeds { fail :no_such_feed }
   if @due is some(due) and opened.number != due {
@@ -255,6 +263,7 @@ pub fn Receiver.conceal(edit self) -> Block {
   claim never frees
   claim terminates
   claim if old @due is some(due) { @due == due +% 1 } else { @due is none }
+  claim @feed == old @feed and @missed == min(old @missed + 1, u32.max_value())
 
   if @due is some(due) { @due = due +% 1 }
   @missed = @missed.saturating_add(1)
@@ -265,6 +274,7 @@ pub fn Receiver.conceal(edit self) -> Block {
 pub fn Receiver.restart(edit self) {
   claim never allocates
   claim never frees
+  claim identical(self, Receiver { ..old self, due: none })
 
   @due = none
 }

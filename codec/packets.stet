@@ -12,6 +12,8 @@
 
 must not panic
 
+part layout
+
 import crc
 import ./differences { Code, Codes, Mode, Octave, Setup, Width }
 import ./filters { band_count, band_size }
@@ -27,13 +29,6 @@ pub type FeedCount = Int where 0 <= it <= max_feeds
 pub inline fn overhead(feeds: FeedCount) -> Size { codes_start(feeds) + checksum_size }
 
 pub inline fn codes_start(feeds: FeedCount) -> Size { header_size + setup_size * feeds }
-
-// The bytes of codes that a packet gives a feed, which is the sum of its four widths.
-pub spec fn bytes_given(packet: [u8], feed: Int) -> Int {
-  lower = Int(packet.get(3 + 5 * feed) else 0)
-  upper = Int(packet.get(4 + 5 * feed) else 0)
-  lower % 16 + lower / 16 + upper % 16 + upper / 16
-}
 
 pub inline fn put_setup(edit buffer: [u8], feed: FeedCount, setup: Setup) {
   require codes_start(feed) + setup_size <= buffer.size
@@ -92,20 +87,28 @@ pub inline fn seal(edit packet: [u8], number: u16, feeds: FeedCount, codes_end: 
   packet.store_le32(end, crc.crc32c(0, packet[..end]))
 }
 
-// A packet whose checksum was right, without that checksum.
-pub type Packet { pub readonly number: u16, pub readonly feeds: FeedCount, bytes: [u8] }
-  where codes_start(feeds) <= bytes.size
+// A packet whose checksum was right.
+pub type Packet {
+  pub readonly number: u16,
+  pub readonly feeds: FeedCount,
+  pub readonly bytes: [u8],
+} where overhead(feeds) <= bytes.size
+  claim @number == number_in(@bytes) and @feeds == feeds_in(@bytes)
 
 // Returns none if the packet is damaged.
 pub inline fn open(packet: [u8]) -> Packet? {
+  claim (result is not none) == is_sealed(packet)
+  claim if result is some(opened) { opened.bytes == packet }
+
   if packet.size < overhead(0) or packet.size < overhead(packet[2]) { return none }
   end = packet.size - checksum_size
   if packet.load_le32(end) != crc.crc32c(0, packet[..end]) { return none }
-  Packet { number: packet.load_le16(0), feeds: packet[2], bytes: packet[..end] }
+  Packet { number: packet.load_le16(0), feeds: packet[2], bytes: packet }
 }
 
 pub inline fn Packet.setup(self, feed: FeedCount) -> Setup {
   require feed < @feeds
+  claim result == setup_in(@bytes, feed)
 
   fields = @bytes.load_le32(codes_start(feed))
   modes = @bytes[codes_start(feed) + 4]
@@ -122,22 +125,33 @@ pub inline fn Packet.setup(self, feed: FeedCount) -> Setup {
 // Returns none if the widths would put the feed's codes outside the packet.
 pub inline fn Packet.codes(self, feed: FeedCount) -> Codes? {
   require feed < @feeds
+  claim (result is not none) == has_feed(@bytes, feed)
+  claim if result is some(codes) { codes == codes_in(@bytes, feed) }
 
   var start = codes_start(@feeds)
   for earlier in 0..feed {
+    invariant start == start_of(@bytes, earlier)
+
     widths = Int(@bytes.load_le16(codes_start(earlier)))
     start += (widths & 15) + ((widths >> 4) & 15) + ((widths >> 8) & 15) + (widths >> 12)
   }
 
   setup = @setup(feed)
-  if start + setup.bytes() > @bytes.size { return none }
+  if start + setup.bytes() > @bytes.size - checksum_size { return none }
+  get_codes(@bytes, start, setup)
+}
+
+inline fn get_codes(bytes: [u8], start: Size, setup: Setup) -> Codes {
+  require start + setup.bytes() <= bytes.size
+  claim result == codes_at(bytes, start, setup)
 
   var first = [u64(0); band_count], second = [u64(0); band_count]
   for k in 0..band_count {
-    at = start + setup.bytes_before(k)
-    width = Int(setup.widths[k])
-    first[k] = @bytes[at..].load_le64_padded()
-    second[k] = @bytes[at + width / 2..].load_le64_padded() >> (4 * (width % 2))
+    invariant every j in 0..k {
+      are_words_of(first[j], second[j], bytes, start + setup.bytes_before(j), setup.widths[j])
+    }
+
+    (first[k], second[k]) = get_band(bytes, start + setup.bytes_before(k), setup.widths[k])
   }
 
   var codes: Codes = [[0; band_count]; band_size]
@@ -149,6 +163,26 @@ pub inline fn Packet.codes(self, feed: FeedCount) -> Codes? {
   }
 
   codes
+}
+
+// Returns two words, which start with a band's first four codes and its last four.
+inline fn get_band(bytes: [u8], at: Size, width: Width) -> (u64, u64) {
+  require at + width <= bytes.size
+  claim are_words_of(result.0, result.1, bytes, at, width)
+
+  first = bytes[at..].load_le64_padded()
+  second = bytes[at + width / 2..].load_le64_padded()
+  prove every i in 0..4 { code_in(first, i, width) == code_at(bytes, at, width, i) } by {
+    early_code(bytes, at, width, i, first)
+  }
+
+  prove every i in 0..4 {
+    code_in(second >> (4 * (width % 2)), i, width) == code_at(bytes, at, width, i + 4)
+  } by {
+    late_code(bytes, at, width, i, second)
+  }
+
+  (first, second >> (4 * (width % 2)))
 }
 
 inline fn code_in(word: u64, index: Int, width: Width) -> Code {

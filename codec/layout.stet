@@ -1,0 +1,164 @@
+// What a packet's bytes mean, in the words that the writer's and the reader's claims share. None of
+// this runs.
+part of packets
+
+pub spec fn number_in(packet: [u8]) -> Int { byte_at(packet, 0) + 256 * byte_at(packet, 1) }
+
+pub spec fn feeds_in(packet: [u8]) -> Int { byte_at(packet, 2) }
+
+// Whether a packet has room for its setups, and ends with the right checksum.
+pub spec fn is_sealed(packet: [u8]) -> Bool {
+  end = packet.size - 4
+  end >= 3 + 5 * feeds_in(packet) and packet.load_le32(end) == crc.crc32c_of(0, packet[..end])
+}
+
+// Whether a packet has a feed, and that feed's codes end before the checksum.
+pub spec fn has_feed(packet: [u8], feed: Int) -> Bool {
+  feed < feeds_in(packet) and start_of(packet, feed) + bytes_given(packet, feed) <= packet.size - 4
+}
+
+// The bytes of codes that a packet gives a feed, which is the sum of its four widths.
+pub spec fn bytes_given(packet: [u8], feed: Int) -> Int {
+  lower = byte_at(packet, 3 + 5 * feed)
+  upper = byte_at(packet, 4 + 5 * feed)
+  lower % 16 + lower / 16 + upper % 16 + upper / 16
+}
+
+// The bytes of codes that a packet gives the feeds before this one.
+pub spec fn bytes_before(packet: [u8], feed: Int) -> Int {
+  claim result >= 0
+
+  if feed <= 0 {
+    0
+  } else {
+    bytes_before(packet, feed - 1) + bytes_given(packet, feed - 1)
+  }
+}
+
+// Where a feed's codes start.
+pub spec fn start_of(packet: [u8], feed: Int) -> Int {
+  3 + 5 * feeds_in(packet) + bytes_before(packet, feed)
+}
+
+pub spec fn setup_in(packet: [u8], feed: Int) -> Setup {
+  at = 3 + 5 * feed
+  modes = byte_at(packet, at + 4)
+  Setup {
+    widths: nibbles_at(packet, at),
+    octaves: nibbles_at(packet, at + 2),
+    modes: [Mode(modes % 4), Mode(modes / 4 % 4), Mode(modes / 16 % 4), Mode(modes / 64)],
+  }
+}
+
+spec fn nibbles_at(packet: [u8], at: Int) -> [Width; 4] {
+  (lower, upper) = (byte_at(packet, at), byte_at(packet, at + 1))
+  [Width(lower % 16), Width(lower / 16), Width(upper % 16), Width(upper / 16)]
+}
+
+pub spec fn codes_in(packet: [u8], feed: Int) -> Codes {
+  codes_at(packet, start_of(packet, feed), setup_in(packet, feed))
+}
+
+pub spec fn codes_at(bytes: [u8], start: Int, setup: Setup) -> Codes {
+  opaque
+
+  claim every i in 0..8 {
+    every k in 0..4 {
+      result[i][k] == code_at(bytes, start + setup.bytes_before(k), setup.widths[k], i)
+    }
+  }
+
+  var codes: Codes = [[0; 4]; 8]
+  for i in 0..8 {
+    for k in 0..4 {
+      codes[i][k] = code_at(bytes, start + setup.bytes_before(k), setup.widths[k], i)
+    }
+  }
+
+  codes
+}
+
+// One of the eight codes in a band, whose `width` bytes start at `at`. It can span three of them.
+spec fn code_at(bytes: [u8], at: Int, width: Width, index: Int) -> Code {
+  opaque
+
+  require 0 <= index < 8
+
+  first = index * width / 8
+  field(
+    band_byte(bytes, at, width, first),
+    band_byte(bytes, at, width, first + 1),
+    band_byte(bytes, at, width, first + 2),
+    index * width % 8,
+    width,
+  )
+}
+
+spec fn field(low: u8, middle: u8, high: u8, shift: Int, width: Width) -> Code {
+  require 0 <= shift < 8
+
+  Code(((u64(low) | (u64(middle) << 8) | (u64(high) << 16)) >> shift) & ((u64(1) << width) - 1))
+}
+
+spec fn band_byte(bytes: [u8], at: Int, width: Width, index: Int) -> u8 {
+  if index < width { bytes.get(at + index) else 0 } else { 0 }
+}
+
+spec fn byte_at(packet: [u8], at: Int) -> Int { Int(packet.get(at) else 0) }
+
+// Whether two words start with a band's first four codes, and with its last four.
+spec fn are_words_of(first: u64, second: u64, bytes: [u8], at: Int, width: Width) -> Bool {
+  every i in 0..4 {
+    code_in(first, i, width) == code_at(bytes, at, width, i)
+      and code_in(second, i, width) == code_at(bytes, at, width, i + 4)
+  }
+}
+
+// Whether a word starts with the bytes at `at` that half of a band touches.
+spec fn holds_half(word: u64, bytes: [u8], at: Int, width: Width) -> Bool {
+  every j in 0..8 {
+    2 * j >= width or u8.wrap(word >> (8 * j)) == (bytes.get(at + j) else 0)
+  }
+}
+
+proof fn early_code(bytes: [u8], at: Int, width: Width, index: Int, word: u64) {
+  require 0 <= index < 4, holds_half(word, bytes, at, width)
+  claim code_at(bytes, at, width, index) == code_in(word, index, width)
+
+  first = index * width / 8
+  field_of_word(
+    band_byte(bytes, at, width, first),
+    band_byte(bytes, at, width, first + 1),
+    band_byte(bytes, at, width, first + 2),
+    word,
+    index * width,
+    width,
+  )
+  cases index
+}
+
+proof fn late_code(bytes: [u8], at: Int, width: Width, index: Int, word: u64) {
+  require 0 <= index < 4, holds_half(word, bytes, at + width / 2, width)
+  claim code_at(bytes, at, width, index + 4) == code_in(word >> (4 * (width % 2)), index, width)
+
+  first = (index + 4) * width / 8
+  field_of_word(
+    band_byte(bytes, at, width, first),
+    band_byte(bytes, at, width, first + 1),
+    band_byte(bytes, at, width, first + 2),
+    word,
+    index * width + 4 * (width % 2),
+    width,
+  )
+  cases index
+}
+
+// A field is the same in a word as in the three bytes around it, if those that it touches agree.
+proof fn field_of_word(low: u8, middle: u8, high: u8, word: u64, bit: Int, width: Width) {
+  require 0 <= bit < 50
+  require width == 0 or low == u8.wrap(word >> (8 * (bit / 8)))
+  require bit % 8 + width <= 8 or middle == u8.wrap(word >> (8 * (bit / 8 + 1)))
+  require bit % 8 + width <= 16 or high == u8.wrap(word >> (8 * (bit / 8 + 2)))
+  claim field(low, middle, high, bit % 8, width)
+    == ((word >> bit) & ((u64(1) << width) - 1)) by bits
+}
