@@ -184,7 +184,7 @@ pub simd fn Sender.encode(edit self, blocks: [Block], edit packet: [u8]) {
 
     setup = feed.survey.setup(@shares[index].widths)
     packets.put_setup(edit packet, index, setup)
-    packets.put_codes(edit packet[at..], setup, feed.predictor.encode(setup, feed.bands))
+    packets.put_codes(edit packet, at, setup, feed.predictor.encode(setup, feed.bands))
     at += setup.bytes()
   }
 

@@ -44,6 +44,13 @@ pub inline fn Setup.bytes_before(self, band: Int) -> Int {
   bytes
 }
 
+// Whether each code fits in its band's width.
+pub spec fn Setup.fits(self, codes: Codes) -> Bool {
+  every i in 0..band_size {
+    every k in 0..band_count { codes[i][k] < 1 << @widths[k] }
+  }
+}
+
 // What the predictor keeps from one sample to the next, in sixteenths. Each has to be less than a
 // whole, or a lost packet would never heal. Keeping more than this hardly lowers the noise, and
 // makes the thump after a loss louder.
@@ -136,6 +143,8 @@ pub inline fn Survey.setup(self, widths: Widths) -> Setup {
 
 // Codes a block, and leaves the predictor as decoding those codes will leave the receiver's.
 pub simd fn Predictor.encode(edit self, setup: Setup, bands: Bands) -> Codes {
+  claim setup.fits(result)
+
   var codes: Codes = [[0; band_count]; band_size]
   _ = @follow(setup, (i, k, predicted, step) => {
     codes[i][k] = quantize(bands[i][k] - predicted, step, setup.widths[k])

@@ -121,6 +121,51 @@ spec fn holds_half(word: u64, bytes: [u8], at: Int, width: Width) -> Bool {
   }
 }
 
+// Whether two buffers have the same bytes in a range.
+pub spec fn agree(a: [u8], b: [u8], start: Int, end: Int) -> Bool {
+  0 <= start and end <= a.size and end <= b.size and every i in start..end { a[i] == b[i] }
+}
+
+proof fn band_is_kept(a: [u8], b: [u8], at: Int, width: Width) {
+  require agree(a, b, at, at + width)
+  claim every i in 0..8 { code_at(a, at, width, i) == code_at(b, at, width, i) }
+
+  prove every j in 0..16 { band_byte(a, at, width, j) == band_byte(b, at, width, j) }
+}
+
+// What the two overlapping stores of a band leave in each of its halves.
+proof fn halves_join(first: u64, second: u64, width: Width) {
+  spec early = first | (second <<% (4 * width))
+  spec late = overlapped(first, second, width)
+
+  require first >> (4 * width) == 0
+
+  claim every j in 0..8 {
+    j >= width / 2 or u8.wrap(early >> (8 * j)) == u8.wrap(first >> (8 * j))
+  }
+
+  claim u8.wrap(early >> (8 * (width / 2))) == u8.wrap(late)
+  claim every i in 0..4 { code_in(early, i, width) == code_in(first, i, width) }
+  claim every i in 0..4 {
+    code_in(late >> (4 * (width % 2)), i, width) == code_in(second, i, width)
+  }
+}
+
+proof fn halves_read_back(bytes: [u8], at: Int, width: Width, early: u64, late: u64) {
+  require holds_half(early, bytes, at, width), holds_half(late, bytes, at + width / 2, width)
+  claim are_words_of(early, late >> (4 * (width % 2)), bytes, at, width)
+
+  prove every i in 0..4 { code_in(early, i, width) == code_at(bytes, at, width, i) } by {
+    early_code(bytes, at, width, i, early)
+  }
+
+  prove every i in 0..4 {
+    code_in(late >> (4 * (width % 2)), i, width) == code_at(bytes, at, width, i + 4)
+  } by {
+    late_code(bytes, at, width, i, late)
+  }
+}
+
 proof fn early_code(bytes: [u8], at: Int, width: Width, index: Int, word: u64) {
   require 0 <= index < 4, holds_half(word, bytes, at, width)
   claim code_at(bytes, at, width, index) == code_in(word, index, width)

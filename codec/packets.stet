@@ -32,8 +32,9 @@ pub inline fn codes_start(feeds: FeedCount) -> Size { header_size + setup_size *
 
 pub inline fn put_setup(edit buffer: [u8], feed: FeedCount, setup: Setup) {
   require codes_start(feed) + setup_size <= buffer.size
-  claim bytes_given(buffer, feed) == setup.bytes()
-  claim every i in 0..codes_start(feed) { buffer[i] == old buffer[i] }
+  claim setup_in(buffer, feed) == setup
+  claim agree(buffer, old buffer, 0, codes_start(feed))
+  claim agree(buffer, old buffer, codes_start(feed) + setup_size, buffer.size)
 
   at = codes_start(feed)
   (widths, octaves, modes) = (setup.widths, setup.octaves, setup.modes)
@@ -44,41 +45,86 @@ pub inline fn put_setup(edit buffer: [u8], feed: FeedCount, setup: Setup) {
   buffer[at + 4] = u8(modes[0] + 4 * modes[1] + 16 * modes[2] + 64 * modes[3])
 }
 
-// Writes one feed's codes at the start of the buffer. It may also write over the eight bytes after
-// them, so feeds have to be written in order.
-pub inline fn put_codes(edit buffer: [u8], setup: Setup, codes: Codes) {
-  require setup.bytes() <= buffer.size
+// Writes one feed's codes. It may also write over the eight bytes after them, so feeds have to be
+// written in order.
+pub inline fn put_codes(edit buffer: [u8], start: Size, setup: Setup, codes: Codes) {
+  require start + setup.bytes() <= buffer.size
+  proved require setup.fits(codes)
+  claim codes_at(buffer, start, setup) == codes
+  claim agree(buffer, old buffer, 0, start)
 
-  // Four codes always fit in a word.
   var first = [u64(0); band_count], second = [u64(0); band_count]
-  for i in reverse 0..4 {
-    for k in 0..band_count {
-      first[k] = (first[k] <<% setup.widths[k]) | u64(codes[i][k])
-      second[k] = (second[k] <<% setup.widths[k]) | u64(codes[i + 4][k])
-    }
+  for k in 0..band_count {
+    first[k] = word_of(codes[0][k], codes[1][k], codes[2][k], codes[3][k], setup.widths[k])
+    second[k] = word_of(codes[4][k], codes[5][k], codes[6][k], codes[7][k], setup.widths[k])
   }
 
   for k in 0..band_count {
-    at = setup.bytes_before(k)
-    width = Int(setup.widths[k])
-    put_word(edit buffer[at..], first[k])
+    invariant agree(buffer, old buffer, 0, start)
+    invariant every j in 0..k {
+      are_words_of(first[j], second[j], buffer, start + setup.bytes_before(j), setup.widths[j])
+    }
 
-    // At an odd width, the two words share a byte.
-    shared_byte = first[k] >> (8 * (width / 2))
-    put_word(edit buffer[at + width / 2..], shared_byte | (second[k] <<% (4 * (width % 2))))
+    spec before = buffer
+    put_band(edit buffer, start + setup.bytes_before(k), setup.widths[k], first[k], second[k])
+    prove every j in 0..k {
+      are_words_of(first[j], second[j], buffer, start + setup.bytes_before(j), setup.widths[j])
+    } by {
+      band_is_kept(buffer, before, start + setup.bytes_before(j), setup.widths[j])
+    }
   }
 }
 
+// Four codes always fit in a word.
+inline fn word_of(a: Code, b: Code, c: Code, d: Code, width: Width) -> u64 {
+  proved require a < 1 << width, b < 1 << width, c < 1 << width, d < 1 << width
+  claim code_in(result, 0, width) == a and code_in(result, 1, width) == b
+  claim code_in(result, 2, width) == c and code_in(result, 3, width) == d
+  claim result >> (4 * width) == 0
+
+  (((((u64(d) <<% width) | u64(c)) <<% width) | u64(b)) <<% width) | u64(a)
+}
+
+inline fn put_band(edit buffer: [u8], at: Size, width: Width, first: u64, second: u64) {
+  require at + width <= buffer.size
+  proved require first >> (4 * width) == 0
+  claim are_words_of(first, second, buffer, at, width)
+  claim agree(buffer, old buffer, 0, at)
+
+  put_word(edit buffer, at, first)
+  put_word(edit buffer, at + width / 2, overlapped(first, second, width))
+  proof halves_join(first, second, width)
+  proof halves_read_back(
+    buffer,
+    at,
+    width,
+    first | (second <<% (4 * width)),
+    overlapped(first, second, width),
+  )
+}
+
+// At an odd width, the second word starts in the middle of the first one's last byte.
+inline fn overlapped(first: u64, second: u64, width: Width) -> u64 {
+  (first >> (8 * (width / 2))) | (second <<% (4 * (width % 2)))
+}
+
 // Stores as much of the word as there's room for.
-inline fn put_word(edit buffer: [u8], word: u64) {
-  if buffer.size >= 8 { return buffer.store_le64(0, word) }
-  for i in 0..buffer.size { buffer[i] = u8.wrap(word >> (8 * i)) }
+inline fn put_word(edit buffer: [u8], at: Size, word: u64) {
+  require at <= buffer.size
+  claim agree(buffer, old buffer, 0, at)
+  claim every i in 0..8 {
+    at + i >= buffer.size or buffer[at + i] == u8.wrap(word >> (8 * i))
+  }
+
+  if at + 8 <= buffer.size { return buffer.store_le64(at, word) }
+  for i in 0..buffer.size - at { buffer[at + i] = u8.wrap(word >> (8 * i)) }
 }
 
 // Fills in all but the setups and the codes, which end at `codes_end`.
 pub inline fn seal(edit packet: [u8], number: u16, feeds: FeedCount, codes_end: Size) {
   require codes_start(feeds) <= codes_end, codes_end + checksum_size <= packet.size
-  claim every i in header_size..codes_end { packet[i] == old packet[i] }
+  claim agree(packet, old packet, header_size, codes_end)
+  claim is_sealed(packet) and number_in(packet) == number and feeds_in(packet) == feeds
 
   end = packet.size - checksum_size
   packet.store_le16(0, number)
@@ -172,16 +218,7 @@ inline fn get_band(bytes: [u8], at: Size, width: Width) -> (u64, u64) {
 
   first = bytes[at..].load_le64_padded()
   second = bytes[at + width / 2..].load_le64_padded()
-  prove every i in 0..4 { code_in(first, i, width) == code_at(bytes, at, width, i) } by {
-    early_code(bytes, at, width, i, first)
-  }
-
-  prove every i in 0..4 {
-    code_in(second >> (4 * (width % 2)), i, width) == code_at(bytes, at, width, i + 4)
-  } by {
-    late_code(bytes, at, width, i, second)
-  }
-
+  proof halves_read_back(bytes, at, width, first, second)
   (first, second >> (4 * (width % 2)))
 }
 

@@ -18,7 +18,7 @@ fn written(number: u16, feeds: [(Setup, Codes)], spare: Size) -> List<u8> {
   var buffer = List.filled(size, u8(0xff)), at = codes_start(feeds.size)
   for feed, (setup, codes) in feeds {
     put_setup(edit buffer, feed, setup)
-    put_codes(edit buffer[at..], setup, codes)
+    put_codes(edit buffer, at, setup, codes)
     at += setup.bytes()
   }
 
