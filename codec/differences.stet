@@ -6,6 +6,8 @@
 
 must not panic
 
+part decoding
+
 import ./filters { BandSample, Bands, Within, band_count, band_limit, band_size }
 
 pub const max_width = 15
@@ -143,19 +145,20 @@ pub inline fn Survey.setup(self, widths: Widths) -> Setup {
 
 // Codes a block, and leaves the predictor as decoding those codes will leave the receiver's.
 pub simd fn Predictor.encode(edit self, setup: Setup, bands: Bands) -> Codes {
-  claim setup.fits(result)
+  claim setup.fits(result) and @follows(old self, setup, result)
 
-  var codes: Codes = [[0; band_count]; band_size]
-  _ = @follow(setup, (i, k, predicted, step) => {
-    codes[i][k] = quantize(bands[i][k] - predicted, step, setup.widths[k])
-    codes[i][k]
-  })
-
-  codes
+  @follow(
+    setup,
+    (i, k, predicted, step) => quantize(bands[i][k] - predicted, step, setup.widths[k]),
+  ).0
 }
 
 pub simd fn Predictor.decode(edit self, setup: Setup, codes: Codes) -> Bands {
-  @follow(setup, (i, k, _, _) => codes[i][k])
+  claim @follows(old self, setup, codes) and result == (old self).bands_of(setup, codes)
+
+  (used, bands) = @follow(setup, (i, k, _, _) => codes[i][k])
+  prove used == codes
+  bands
 }
 
 // Stands in for a lost block. It has no differences and carries no trend, which could overshoot.
@@ -166,8 +169,16 @@ pub fn Predictor.coast(edit self) -> Bands { @decode(Setup {}, [[0; band_count];
 inline fn Predictor.follow(
   edit self,
   setup: Setup,
-  code_for: fn(Int, Int, i32, Step) -> Code,
-) -> Bands {
+  code_for: pure fn(Int, Int, i32, Step) -> Code,
+) -> (Codes, Bands) {
+  claim @follows(old self, setup, result.0) and result.1 == (old self).bands_of(setup, result.0)
+  claim every i in 0..band_size {
+    every k in 0..band_count {
+      track = (old self).track(setup, result.0, k, i)
+      result.0[i][k] == code_for(i, k, track.predicted(setup, k), track.step)
+    }
+  }
+
   var levels = @levels, trends = @trends
   var steps: [Step; band_count] = [1; band_count], carry: [Carry; band_count] = carries[0]
   for k in 0..band_count { steps[k] = i32(1) << setup.octaves[k] }
@@ -177,20 +188,56 @@ inline fn Predictor.follow(
     }
   }
 
-  var bands: Bands = [[0; band_count]; band_size]
+  prove every k in 0..band_count { carry[k] == carries[setup.modes[k]][k] }
+  var codes: Codes = [[0; band_count]; band_size], bands: Bands = [[0; band_count]; band_size]
   for i in 0..band_size {
+    invariant every k in 0..band_count {
+      @track(setup, codes, k, i) == Track { level: levels[k], trend: trends[k], step: steps[k] }
+    }
+
+    invariant every j in 0..i {
+      every k in 0..band_count {
+        track = @track(setup, codes, k, j)
+        codes[j][k] == code_for(j, k, track.predicted(setup, k), track.step)
+      }
+    }
+
+    invariant every j in 0..i {
+      every k in 0..band_count { bands[j][k] == @track(setup, codes, k, j + 1).sample() }
+    }
+
+    spec earlier = codes
     for k in 0..band_count {
-      predicted = rounded(sixteenths(levels[k], keeps[k]) + sixteenths(trends[k], carry[k]))
-      code = code_for(i, k, predicted, steps[k])
-      difference = dequantize(code, steps[k], setup.widths[k])
+      codes[i][k] = code_for(i, k, predict(levels[k], trends[k], keeps[k], carry[k]), steps[k])
+      difference = dequantize(codes[i][k], steps[k], setup.widths[k])
       (levels[k], trends[k]) = advance(levels[k], trends[k], keeps[k], carry[k], difference)
-      steps[k] = next_step(steps[k], code, setup.widths[k])
+      steps[k] = next_step(steps[k], codes[i][k], setup.widths[k])
       bands[i][k] = rounded(levels[k])
     }
+
+    prove every k in 0..band_count {
+      track = @track(setup, earlier, k, i)
+      next = Track { level: levels[k], trend: trends[k], step: steps[k] }
+      codes[i][k] == code_for(i, k, track.predicted(setup, k), track.step)
+        and next == track.after(setup, k, codes[i][k])
+        and bands[i][k] == next.sample()
+    }
+
+    prove every k in 0..band_count {
+      every j in 0..=i { @track(setup, codes, k, j) == @track(setup, earlier, k, j) }
+    } by {
+      later_codes_are_ignored(self, setup, codes, earlier, k, i)
+    }
+
+    prove every k in 0..band_count { bands[i][k] == @track(setup, codes, k, i + 1).sample() }
   }
 
   (@levels, @trends) = (levels, trends)
-  bands
+  (codes, bands)
+}
+
+inline fn predict(level: Level, trend: Trend, keep: Keep, carry: Carry) -> i32 {
+  rounded(sixteenths(level, keep) + sixteenths(trend, carry))
 }
 
 // Moves one band's predictor on by a sample. An overload clips here.
