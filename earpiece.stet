@@ -8,6 +8,8 @@ pub module
 
 must not panic
 
+part ends
+
 import ./codec/budget { Share }
 import ./codec/differences { Predictor, Survey }
 import ./codec/filters { Bands, Merger, Splitter }
@@ -167,7 +169,22 @@ pub simd fn Sender.encode(edit self, blocks: [Block], edit packet: [u8]) {
 
   claim packets.overhead(@feed_count()) + @shares.sum(share => share.bytes()) <= packet.size
 
+  // It's whole and has the next number, so each feed's receiver will play it in its turn.
+  claim packets.is_sealed(packet) and packets.feeds_in(packet) == @feed_count()
+  claim every feed in 0..@feed_count() { packets.has_feed(packet, feed) }
+  claim packet.le16(0) == old @number and @number == old @number +% 1
+
+  // What a receiver reads from it is the setup and the codes of that feed's own block.
+  claim every feed in 0..@feed_count() { @did_send(old self, feed, blocks[feed], packet) }
+
   for index, edit feed in @feeds {
+    invariant every i in 0..index {
+      @feeds[i].did_take(
+        old @feeds[i],
+        if @shares[i].is_active { blocks[i] } else { [0; block_size] },
+      )
+    }
+
     feed.bands =
       feed.splitter.split(if @shares[index].is_active { blocks[index] } else { [0; block_size] })
     feed.survey = feed.predictor.survey(feed.bands)
@@ -176,19 +193,25 @@ pub simd fn Sender.encode(edit self, blocks: [Block], edit packet: [u8]) {
 
   budget.divide(edit @shares, @packet_size - packets.overhead(@feeds.size))
 
+  spec surveyed = @feeds
+  packets.put_header(edit packet, @number, @feeds.size)
   var at = packets.codes_start(@feeds.size)
   for index, edit feed in @feeds {
     // The codes take just the bytes that the budget gave out, which is why they fit.
     invariant at == packets.codes_start(@shares.size) + @shares[..index].sum(share => share.bytes())
     invariant every i in 0..index { packets.bytes_given(packet, i) == @shares[i].bytes() }
+    invariant packets.number_in(packet) == @number and packets.feeds_in(packet) == @shares.size
+    invariant at == packets.start_of(packet, index)
+    invariant every i in 0..index {
+      @feeds[i].did_code(surveyed[i], packets.setup_in(packet, i), packets.codes_in(packet, i))
+    }
 
     setup = feed.survey.setup(@shares[index].widths)
-    packets.put_setup(edit packet, index, setup)
-    packets.put_codes(edit packet, at, setup, feed.predictor.encode(setup, feed.bands))
+    packets.put_feed(edit packet, index, at, setup, feed.predictor.encode(setup, feed.bands))
     at += setup.bytes()
   }
 
-  packets.seal(edit packet, @number, @feeds.size, at)
+  packets.seal(edit packet, at)
   @number +%= 1
 }
 
@@ -242,7 +265,7 @@ pub simd fn Receiver.decode(edit self, packet: [u8]) -> Block fails Refusal {
       and packets.has_feed(packet, @feed)
       and (old @due is none or old @due == packet.le16(0)))
   claim @feed == old @feed
-  claim if succeeds { @missed == 0 }
+  claim if succeeds { @missed == 0 and @did_play(old self, packet, result) }
 
   opened = packets.open(packet) else fail :damaged
   if @feed >= opened.feeds { fail :no_such_feed }

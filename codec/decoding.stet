@@ -10,6 +10,24 @@ pub spec fn Predictor.follows(self, last: Predictor, setup: Setup, codes: Codes)
   }
 }
 
+// Whether each code is the one for its sample, and the predictor has followed them.
+pub spec fn Predictor.did_encode(
+  self,
+  last: Predictor,
+  setup: Setup,
+  bands: Bands,
+  codes: Codes,
+) -> Bool {
+  opaque
+
+  @follows(last, setup, codes) and every i in 0..band_size {
+    every k in 0..band_count {
+      track = last.track(setup, codes, k, i)
+      codes[i][k] == quantize(bands[i][k] - track.predicted(setup, k), track.step, setup.widths[k])
+    }
+  }
+}
+
 // The bands that the codes stand for, starting from this predictor.
 pub spec fn Predictor.bands_of(self, setup: Setup, codes: Codes) -> Bands {
   opaque

@@ -145,7 +145,7 @@ pub inline fn Survey.setup(self, widths: Widths) -> Setup {
 
 // Codes a block, and leaves the predictor as decoding those codes will leave the receiver's.
 pub simd fn Predictor.encode(edit self, setup: Setup, bands: Bands) -> Codes {
-  claim setup.fits(result) and @follows(old self, setup, result)
+  claim setup.fits(result) and @did_encode(old self, setup, bands, result)
 
   @follow(
     setup,

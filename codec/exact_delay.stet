@@ -42,6 +42,8 @@ pub proof fn merge_undoes_split(
 }
 
 pub spec fn Splitter.did_split(self, last: Splitter, block: Block, bands: Bands) -> Bool {
+  opaque
+
   @whole.follows(last.whole)
     and @lower.follows(last.lower)
     and @upper.follows(last.upper)

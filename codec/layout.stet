@@ -126,6 +126,46 @@ pub spec fn agree(a: [u8], b: [u8], start: Int, end: Int) -> Bool {
   0 <= start and end <= a.size and end <= b.size and every i in start..end { a[i] == b[i] }
 }
 
+// Whether two packets have the same header, and the same first few feeds.
+pub spec fn read_alike(a: [u8], b: [u8], feeds: Int) -> Bool {
+  number_in(a) == number_in(b) and feeds_in(a) == feeds_in(b) and every feed in 0..feeds {
+    setup_in(a, feed) == setup_in(b, feed)
+      and bytes_given(a, feed) == bytes_given(b, feed)
+      and codes_in(a, feed) == codes_in(b, feed)
+  }
+}
+
+// The first few feeds only depend on the header, and on their own setups and codes.
+proof fn feeds_are_kept(a: [u8], b: [u8], feeds: Int) {
+  require feeds >= 0, agree(a, b, 0, 3 + 5 * feeds), agree(a, b, start_of(b, 0), start_of(b, feeds))
+  decreases feeds
+  claim read_alike(a, b, feeds) and start_of(a, feeds) == start_of(b, feeds)
+  claim every feed in 0..feeds {
+    start_of(a, feed) + bytes_given(a, feed) <= start_of(a, feeds)
+  }
+
+  if feeds > 0 {
+    last = feeds - 1
+    feeds_are_kept(a, b, last)
+    prove setup_in(a, last) == setup_in(b, last)
+    codes_are_kept(a, b, start_of(b, last), setup_in(b, last))
+    prove codes_in(a, last) == codes_in(b, last)
+  }
+}
+
+proof fn codes_are_kept(a: [u8], b: [u8], start: Int, setup: Setup) {
+  require agree(a, b, start, start + setup.bytes())
+  claim codes_at(a, start, setup) == codes_at(b, start, setup)
+
+  prove every k in 0..4 {
+    every i in 0..8 {
+      codes_at(a, start, setup)[i][k] == codes_at(b, start, setup)[i][k]
+    }
+  } by {
+    band_is_kept(a, b, start + setup.bytes_before(k), setup.widths[k])
+  }
+}
+
 proof fn band_is_kept(a: [u8], b: [u8], at: Int, width: Width) {
   require agree(a, b, at, at + width)
   claim every i in 0..8 { code_at(a, at, width, i) == code_at(b, at, width, i) }

@@ -30,7 +30,36 @@ pub inline fn overhead(feeds: FeedCount) -> Size { codes_start(feeds) + checksum
 
 pub inline fn codes_start(feeds: FeedCount) -> Size { header_size + setup_size * feeds }
 
-pub inline fn put_setup(edit buffer: [u8], feed: FeedCount, setup: Setup) {
+// Starts a packet. Then put each feed in order, and seal it.
+pub inline fn put_header(edit packet: [u8], number: u16, feeds: FeedCount) {
+  require header_size <= packet.size
+  claim number_in(packet) == number and feeds_in(packet) == feeds
+
+  packet.store_le16(0, number)
+  packet[2] = u8(feeds)
+}
+
+// Writes a feed's setup, and its codes from `start` on.
+pub inline fn put_feed(
+  edit packet: [u8],
+  feed: FeedCount,
+  start: Size,
+  setup: Setup,
+  codes: Codes,
+) {
+  require codes_start(feed) + setup_size <= packet.size, start + setup.bytes() <= packet.size
+  proved require feed < feeds_in(packet), start == start_of(packet, feed), setup.fits(codes)
+  claim setup_in(packet, feed) == setup and codes_in(packet, feed) == codes
+  claim bytes_given(packet, feed) == setup.bytes()
+  claim start_of(packet, feed + 1) == start + setup.bytes()
+  claim read_alike(packet, old packet, feed)
+
+  put_setup(edit packet, feed, setup)
+  put_codes(edit packet, start, setup, codes)
+  proof feeds_are_kept(packet, old packet, feed)
+}
+
+inline fn put_setup(edit buffer: [u8], feed: FeedCount, setup: Setup) {
   require codes_start(feed) + setup_size <= buffer.size
   claim setup_in(buffer, feed) == setup
   claim agree(buffer, old buffer, 0, codes_start(feed))
@@ -47,7 +76,7 @@ pub inline fn put_setup(edit buffer: [u8], feed: FeedCount, setup: Setup) {
 
 // Writes one feed's codes. It may also write over the eight bytes after them, so feeds have to be
 // written in order.
-pub inline fn put_codes(edit buffer: [u8], start: Size, setup: Setup, codes: Codes) {
+inline fn put_codes(edit buffer: [u8], start: Size, setup: Setup, codes: Codes) {
   require start + setup.bytes() <= buffer.size
   proved require setup.fits(codes)
   claim codes_at(buffer, start, setup) == codes
@@ -120,17 +149,17 @@ inline fn put_word(edit buffer: [u8], at: Size, word: u64) {
   for i in 0..buffer.size - at { buffer[at + i] = u8.wrap(word >> (8 * i)) }
 }
 
-// Fills in all but the setups and the codes, which end at `codes_end`.
-pub inline fn seal(edit packet: [u8], number: u16, feeds: FeedCount, codes_end: Size) {
-  require codes_start(feeds) <= codes_end, codes_end + checksum_size <= packet.size
-  claim agree(packet, old packet, header_size, codes_end)
-  claim is_sealed(packet) and number_in(packet) == number and feeds_in(packet) == feeds
+// Fills in all that comes after the codes, which end at `codes_end`.
+pub inline fn seal(edit packet: [u8], codes_end: Size) {
+  require codes_end + checksum_size <= packet.size
+  proved require codes_end == start_of(packet, feeds_in(packet))
+  claim read_alike(packet, old packet, feeds_in(packet))
+  claim is_sealed(packet) and every feed in 0..feeds_in(packet) { has_feed(packet, feed) }
 
   end = packet.size - checksum_size
-  packet.store_le16(0, number)
-  packet[2] = u8(feeds)
   packet[codes_end..end].fill(0)
   packet.store_le32(end, crc.crc32c(0, packet[..end]))
+  proof feeds_are_kept(packet, old packet, feeds_in(old packet))
 }
 
 // A packet whose checksum was right.

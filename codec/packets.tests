@@ -16,13 +16,13 @@ fn fitted(setup: Setup, any_codes: Codes) -> Codes {
 fn written(number: u16, feeds: [(Setup, Codes)], spare: Size) -> List<u8> {
   size = overhead(feeds.size) + feeds.sum(((setup, _)) => setup.bytes()) + spare
   var buffer = List.filled(size, u8(0xff)), at = codes_start(feeds.size)
+  put_header(edit buffer, number, feeds.size)
   for feed, (setup, codes) in feeds {
-    put_setup(edit buffer, feed, setup)
-    put_codes(edit buffer, at, setup, codes)
+    put_feed(edit buffer, feed, at, setup, codes)
     at += setup.bytes()
   }
 
-  seal(edit buffer, number, feeds.size, at)
+  seal(edit buffer, at)
   buffer
 }
 
