@@ -56,3 +56,47 @@ internal spec fn Receiver.did_play(self, last: Receiver, packet: [u8], block: Bl
 internal spec fn Receiver.bands_in(self, packet: [u8]) -> Bands {
   @predictor.bands_of(packets.setup_in(packet, @feed), packets.codes_in(packet, @feed))
 }
+
+// What's true of any two receivers of a feed whose last few turns played the same packets.
+internal spec fn Receiver.is_near(self, other: Receiver, turns: Int) -> Bool {
+  @feed == other.feed
+    and @predictor.is_near(other.predictor, turns)
+    and @merger.is_near(other.merger, 1, turns - 11)
+}
+
+internal proof fn turn_heals(
+  a: Receiver,
+  next_a: Receiver,
+  block_a: Block,
+  b: Receiver,
+  next_b: Receiver,
+  block_b: Block,
+  packet: [u8],
+  turns: Int,
+) {
+  require next_a.did_play(a, packet, block_a), next_b.did_play(b, packet, block_b)
+  require next_a.feed == next_b.feed, turns >= 0, a.is_near(b, turns)
+  claim next_a.is_near(next_b, turns + 1)
+  claim if turns >= 13 {
+    every t in 0..32 { (Int(block_a[t]) - block_b[t]).abs() <= 16 }
+  }
+
+  (setup, codes) = (packets.setup_in(packet, a.feed), packets.codes_in(packet, a.feed))
+  differences.block_heals(
+    a.predictor, next_a.predictor, b.predictor, next_b.predictor, setup, codes, turns,
+  )
+  if turns >= 11 {
+    filters.merges_stay_near(
+      a.merger,
+      next_a.merger,
+      a.bands_in(packet),
+      block_a,
+      b.merger,
+      next_b.merger,
+      b.bands_in(packet),
+      block_b,
+      1,
+      turns - 11,
+    )
+  }
+}

@@ -6,7 +6,7 @@
 
 must not panic
 
-part decoding
+part decoding, healing
 
 import ./filters { BandSample, Bands, Within, band_count, band_limit, band_size }
 
@@ -251,29 +251,6 @@ inline fn advance(
   next =
     (sixteenths(trend, carry) + difference * (1 << fraction_bits)).clamp(-trend_limit, trend_limit)
   ((sixteenths(level, keep) + next).clamp(-level_limit, level_limit), next)
-}
-
-// Why a loss heals. However far apart two predictors are, a sample that both get takes 3/16 off the
-// gap, until only rounding is left. That's a gap of 96, or under half of a sample's lowest bit.
-pub proof fn gap_shrinks(
-  a: (Level, Trend),
-  b: (Level, Trend),
-  keep: Keep,
-  carry: Carry,
-  difference: Difference,
-) {
-  spec next_a = advance(a.0, a.1, keep, carry, difference)
-  spec next_b = advance(b.0, b.1, keep, carry, difference)
-
-  claim 16 * gap(next_a, next_b) <= 13 * gap(a, b) + 3 * 96
-
-  // Each part fades by itself, and clipping never moves two values further apart.
-  prove 16 * (sixteenths(a.0, keep) - sixteenths(b.0, keep)).abs() <= 13 * (a.0 - b.0).abs() + 16
-  prove 16 * (sixteenths(a.1, carry) - sixteenths(b.1, carry)).abs() <= 12 * (a.1 - b.1).abs() + 16
-}
-
-spec fn gap(a: (Level, Trend), b: (Level, Trend)) -> Int {
-  (a.0 - b.0).abs() + 16 * (a.1 - b.1).abs()
 }
 
 // Returns the code for the step that a difference falls in, or the nearest code if it's beyond
