@@ -63,7 +63,7 @@ pub unique type Sender {
   claim packets.overhead(@feeds.size) + @shares.sum(share => share.guarantee) <= @packet_size
 
 // The bands and the survey are of the block that's being sent.
-data Feed {
+internal data Feed {
   splitter: Splitter = Splitter(),
   predictor: Predictor = Predictor(),
   bands: Bands = [[0; 4]; 8],
@@ -123,6 +123,9 @@ pub fn Sender.set_active(edit self, feed: Size, is_active: Bool) {
   claim every other in 0..@feed_count() {
     other == feed or @is_active(other) == (old self).is_active(other)
   }
+
+  // It takes no turn, so the delay is the same when the feed comes back.
+  claim @number == old @number and @feeds == old @feeds
 
   @shares[feed].is_active = is_active
 }
@@ -245,7 +248,11 @@ pub type Receiver {
 }
 
 // A receiver can join at any time, and learns the rest of the link from its packets.
-pub fn Receiver.new(feed: Size) -> Receiver { Receiver { feed } }
+pub fn Receiver.new(feed: Size) -> Receiver {
+  claim result.feed == feed and result.due is none
+
+  Receiver { feed }
+}
 
 // Returns this turn's block from its packet. A packet that's refused changes nothing, so try
 // another one or call `conceal`.

@@ -100,3 +100,14 @@ internal proof fn turn_heals(
     )
   }
 }
+
+// The parts of each end that the laws in proved.stet speak of.
+internal spec fn Sender.next_number(self) -> u16 { @number }
+
+internal spec fn Sender.state_of(self, feed: Size) -> Feed {
+  require feed < @feeds.size
+
+  @feeds[feed]
+}
+
+internal spec fn Receiver.filters(self) -> Merger { @merger }

@@ -1,6 +1,6 @@
 // Laws about several calls. This file is only here for its proofs, and users can't import it.
 import ./codec/filters { Block, Merger, Splitter }
-import ./earpiece { Receiver, Refusal }
+import ./earpiece { BadLink, Receiver, Refusal, Sender }
 
 // New filters give back any sound exactly, after 24 samples of silence. This returns the last
 // block.
@@ -29,6 +29,130 @@ pub fn split_and_merge(blocks: [Block]) -> Block {
 
 spec fn sample_at(blocks: [Block], at: Int) -> Int {
   if 0 <= at < 32 * blocks.size { Int(blocks[at / 32][at % 32]) } else { 0 }
+}
+
+// What can happen on a link. The first two are turns, with a block for every feed.
+pub type Event = arrives(List<Block>) | lost(List<Block>) | set_active(Size, Bool) | restart
+
+fn Event.suits(self, feeds: Size) -> Bool {
+  match self {
+    :arrives(blocks) | :lost(blocks) => blocks.size == feeds
+    :set_active(feed, _) => feed < feeds
+    :restart => true
+  }
+}
+
+// A new or restarted receiver can join any sender at any time, and plays every packet that arrives
+// in its turn.
+pub fn play_all_that_arrives(
+  edit sender: Sender,
+  edit receiver: Receiver,
+  edit packet: [u8],
+  events: [Event],
+) fails Refusal {
+  require receiver.feed < sender.feed_count(), packet.size == sender.packet_size
+  require every event in events { event.suits(sender.feed_count()) }
+  require receiver.due is none
+  claim succeeds
+
+  for event in events {
+    invariant sender.has_terms_of(old sender) and receiver.feed == old receiver.feed
+    invariant receiver.due is none or receiver.due == sender.next_number()
+
+    match event {
+      :arrives(blocks) => {
+        sender.encode(blocks, edit packet)
+        _ = receiver.decode(packet)
+      }
+      :lost(blocks) => {
+        sender.encode(blocks, edit packet)
+        _ = receiver.conceal()
+      }
+      :set_active(feed, is_active) => sender.set_active(feed, is_active)
+      :restart => receiver.restart()
+    }
+  }
+}
+
+// What `decode` gives out is what `encode` was given 24 samples earlier, whatever has happened
+// since the link was made. The coding loses detail, so this says how much that can hide: if the
+// last three turns' bands were decoded to within `error`, each sample is within 16 times that.
+pub fn keeps_its_delay(
+  guaranteed_bits: [Int],
+  edit receiver: Receiver,
+  edit packet: [u8],
+  events: [Event],
+  error: Size,
+) -> ProofOnly<Bool> fails BadLink | Refusal {
+  require receiver.feed < guaranteed_bits.size
+  require every event in events { event.suits(guaranteed_bits.size) }
+  claim if succeeds { result }
+
+  var sender = Sender(packet.size, guaranteed_bits)
+  feed = receiver.feed
+
+  // This merger is given every turn's bands, before they're coded.
+  spec var ideal = Merger()
+  spec var earlier = [i16(0); 32]
+  spec var near_turns = 0
+  spec var is_kept = true
+  for event in events {
+    invariant is_kept and receiver.feed == feed
+    invariant sender.feed_count() == guaranteed_bits.size and sender.packet_size == packet.size
+    invariant filters.are_in_step(sender.state_of(feed).splitter, ideal)
+    invariant every t in 0..32 { sender.state_of(feed).splitter.input(t) == earlier[t] }
+    invariant receiver.filters().is_near(ideal, error, near_turns)
+
+    match event {
+      :arrives(blocks) | :lost(blocks) => {
+        spec last = sender.state_of(feed)
+        spec last_receiver = receiver
+        sender.encode(blocks, edit packet)
+        heard = if event is :arrives(_) { receiver.decode(packet) } else { receiver.conceal() }
+
+        spec sent = if sender.is_active(feed) { blocks[feed] } else { [i16(0); 32] }
+        spec now = sender.state_of(feed)
+        spec decoded = last_receiver.bands_in(packet)
+        spec is_near = event is :arrives(_) and filters.are_near(decoded, now.bands, error)
+        spec merged = ideal.merged(now.bands)
+        proof {
+          filters.merge_undoes_split(
+            last.splitter, now.splitter, ideal, merged.0, sent, now.bands, merged.1,
+          )
+          if is_near {
+            filters.merges_stay_near(
+              last_receiver.filters(),
+              receiver.filters(),
+              decoded,
+              heard,
+              ideal,
+              merged.0,
+              now.bands,
+              merged.1,
+              error,
+              near_turns,
+            )
+          }
+        }
+
+        spec near_turns = if is_near { near_turns + 1 } else { 0 }
+        spec is_kept = is_kept and (near_turns < 3 or is_delayed(heard, earlier, sent, 16 * error))
+        spec ideal = merged.0
+        spec earlier = sent
+      }
+      :set_active(other, is_active) => sender.set_active(other, is_active)
+      :restart => receiver.restart()
+    }
+  }
+
+  proof_only(is_kept)
+}
+
+// Whether each sample that's heard is near the one that was sent 24 before it.
+spec fn is_delayed(heard: Block, earlier: Block, sent: Block, error: Int) -> Bool {
+  every t in 0..32 {
+    (Int(heard[t]) - if t < 24 { earlier[8 + t] } else { sent[t - 24] }).abs() <= error
+  }
 }
 
 // Losses heal. Two receivers of a feed may have lost, concealed or played anything at all. From the

@@ -19,6 +19,17 @@ pub spec fn are_in_step(splitter: Splitter, merger: Merger) -> Bool {
 // A sample of the last block that was split.
 pub spec fn Splitter.input(self, t: Int) -> Int { @whole.input(t) }
 
+// What `merge` would leave and return.
+pub spec fn Merger.merged(self, bands: Bands) -> (Merger, Block) {
+  opaque
+
+  claim result.0.did_merge(self, bands, result.1)
+
+  var merger = self
+  block = merger.merge(bands)
+  (merger, block)
+}
+
 pub proof fn merge_undoes_split(
   splitter: Splitter,
   next_splitter: Splitter,
