@@ -111,3 +111,5 @@ internal spec fn Sender.state_of(self, feed: Size) -> Feed {
 }
 
 internal spec fn Receiver.filters(self) -> Merger { @merger }
+
+internal spec fn Receiver.coder(self) -> Predictor { @predictor }

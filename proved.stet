@@ -1,4 +1,6 @@
 // Laws about several calls. This file is only here for its proofs, and users can't import it.
+import ./codec/differences
+import ./codec/packets
 import ./codec/filters { Block, Merger, Splitter }
 import ./earpiece { BadLink, Receiver, Refusal, Sender }
 
@@ -148,6 +150,84 @@ pub fn keeps_its_delay(
   proof_only(is_kept)
 }
 
+// With a guarantee of 15 bits, a feed that stays within 800 of silence is heard exactly, 24 samples
+// later, however loud the others are.
+pub fn soft_sound_is_exact(
+  guaranteed_bits: [Int],
+  feed: Size,
+  edit packet: [u8],
+  turns: [List<Block>],
+) -> ProofOnly<Bool> fails BadLink | Refusal {
+  require guaranteed_bits.get(feed) == 15
+  require every blocks in turns { blocks.size == guaranteed_bits.size }
+  require every blocks in turns {
+    every t in 0..32 { -800 <= blocks[feed][t] <= 800 }
+  }
+
+  claim if succeeds { result }
+
+  var sender = Sender(packet.size, guaranteed_bits), receiver = Receiver(feed)
+  spec var ideal = Merger()
+  spec var earlier = [i16(0); 32]
+  spec var is_exact = true
+  for blocks in turns {
+    spec state = sender.state_of(feed)
+
+    invariant is_exact and receiver.feed == feed
+    invariant sender.feed_count() == guaranteed_bits.size and sender.packet_size == packet.size
+    invariant sender.is_active(feed) and sender.bits_guaranteed(feed) == 32 * 15
+    invariant filters.are_in_step(state.splitter, ideal) and receiver.filters().is_near(ideal, 0, 2)
+    invariant every t in 0..32 { state.splitter.input(t) == earlier[t] }
+    invariant state.splitter.is_soft() and state.predictor.is_soft()
+    invariant receiver.coder() == state.predictor
+
+    spec last = sender.state_of(feed)
+    spec last_receiver = receiver
+    sender.encode(blocks, edit packet)
+    heard = receiver.decode(packet)
+
+    spec now = sender.state_of(feed)
+    spec merged = ideal.merged(now.bands)
+    proof {
+      filters.split_stays_soft(last.splitter, now.splitter, blocks[feed], now.bands)
+      differences.soft_block_is_exact(
+        last.predictor,
+        now.predictor,
+        packets.setup_in(packet, feed),
+        now.bands,
+        packets.codes_in(packet, feed),
+      )
+      filters.merge_undoes_split(
+        last.splitter,
+        now.splitter,
+        ideal,
+        merged.0,
+        blocks[feed],
+        now.bands,
+        merged.1,
+      )
+      filters.merges_stay_near(
+        last_receiver.filters(),
+        receiver.filters(),
+        last_receiver.bands_in(packet),
+        heard,
+        ideal,
+        merged.0,
+        now.bands,
+        merged.1,
+        0,
+        2,
+      )
+    }
+
+    spec is_exact = is_exact and is_delayed(heard, earlier, blocks[feed], 0)
+    spec ideal = merged.0
+    spec earlier = blocks[feed]
+  }
+
+  proof_only(is_exact)
+}
+
 // Whether each sample that's heard is near the one that was sent 24 before it.
 spec fn is_delayed(heard: Block, earlier: Block, sent: Block, error: Int) -> Bool {
   every t in 0..32 {
@@ -157,15 +237,15 @@ spec fn is_delayed(heard: Block, earlier: Block, sent: Block, error: Int) -> Boo
 
 // Losses heal. Two receivers of a feed may have lost, concealed or played anything at all. From the
 // 14th packet in a row that both play, their sound is within 16. This returns their last blocks.
-pub fn play_on_both(first: Receiver, second: Receiver, packets: [List<u8>]) -> (Block, Block)
+pub fn play_on_both(first: Receiver, second: Receiver, arrived: [List<u8>]) -> (Block, Block)
     fails Refusal {
   require first.feed == second.feed
-  claim if succeeds and packets.size >= 14 {
+  claim if succeeds and arrived.size >= 14 {
     every t in 0..32 { (Int(result.0[t]) - result.1[t]).abs() <= 16 }
   }
 
   var a = first, b = second, heard_a = [i16(0); 32], heard_b = [i16(0); 32]
-  for played, packet in packets {
+  for played, packet in arrived {
     invariant a.is_near(b, played)
     invariant if played >= 14 {
       every t in 0..32 { (Int(heard_a[t]) - heard_b[t]).abs() <= 16 }

@@ -6,7 +6,7 @@
 
 must not panic
 
-part decoding, healing
+part decoding, healing, lossless
 
 import ./filters { BandSample, Bands, Within, band_count, band_limit, band_size }
 
@@ -100,6 +100,10 @@ pub type Peak = i32 where 0 <= it <= difference_limit
 
 // Tries every mode on a block, as if it would be coded exactly.
 pub simd fn Predictor.survey(self, bands: Bands) -> Survey {
+  claim if @is_soft() and filters.are_soft(bands) {
+    every k in 0..band_count { result.peaks[k] < middle_code(max_width) }
+  }
+
   var levels: [BandSample; band_count] = [0; band_count]
   var trends: [Within<2 * band_limit>; band_count] = [0; band_count]
   for k in 0..band_count {
@@ -108,6 +112,12 @@ pub simd fn Predictor.survey(self, bands: Bands) -> Survey {
 
   var peaks: [[Peak; band_count]; 4] = [[0; band_count]; 4]
   for i in 0..band_size {
+    invariant if @is_soft() and filters.are_soft(bands) {
+      every k in 0..band_count {
+        levels[k].abs() <= filters.soft_band_limit + 1 and peaks[0][k] < middle_code(max_width)
+      }
+    }
+
     for k in 0..band_count {
       trend = bands[i][k] - sixteenths(levels[k], keeps[k])
       for mode in 0..4 {

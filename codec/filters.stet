@@ -7,7 +7,7 @@
 
 must not panic
 
-part exact_delay, near_sound
+part exact_delay, near_sound, soft_sound
 
 pub const block_size = 32
 pub const band_count = 4
