@@ -204,7 +204,6 @@ pub simd fn Sender.encode(edit self, blocks: [Block], edit packet: [u8]) {
     invariant at == packets.codes_start(@shares.size) + @shares[..index].sum(share => share.bytes())
     invariant every i in 0..index { packets.bytes_given(packet, i) == @shares[i].bytes() }
     invariant packets.number_in(packet) == @number and packets.feeds_in(packet) == @shares.size
-    invariant at == packets.start_of(packet, index)
     invariant every i in 0..index {
       @feeds[i].did_code(surveyed[i], packets.setup_in(packet, i), packets.codes_in(packet, i))
     }

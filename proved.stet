@@ -58,7 +58,6 @@ pub fn play_all_that_arrives(
   claim succeeds
 
   for event in events {
-    invariant sender.has_terms_of(old sender) and receiver.feed == old receiver.feed
     invariant receiver.due is none or receiver.due == sender.next_number()
 
     match event {
@@ -100,9 +99,10 @@ pub fn keeps_its_delay(
   spec var is_kept = true
   for event in events {
     invariant is_kept and receiver.feed == feed
-    invariant sender.feed_count() == guaranteed_bits.size and sender.packet_size == packet.size
     invariant filters.are_in_step(sender.state_of(feed).splitter, ideal)
     invariant every t in 0..32 { sender.state_of(feed).splitter.input(t) == earlier[t] }
+
+    // The real merger stays near the ideal one, whose delay is exact.
     invariant receiver.filters().is_near(ideal, error, near_turns)
 
     match event {
@@ -173,13 +173,13 @@ pub fn soft_sound_is_exact(
   for blocks in turns {
     spec state = sender.state_of(feed)
 
-    invariant is_exact and receiver.feed == feed
-    invariant sender.feed_count() == guaranteed_bits.size and sender.packet_size == packet.size
     invariant sender.is_active(feed) and sender.bits_guaranteed(feed) == 32 * 15
-    invariant filters.are_in_step(state.splitter, ideal) and receiver.filters().is_near(ideal, 0, 2)
     invariant every t in 0..32 { state.splitter.input(t) == earlier[t] }
     invariant state.splitter.is_soft() and state.predictor.is_soft()
     invariant receiver.coder() == state.predictor
+
+    // Nothing has been lost, so the real merger is as good as one that was given the bands uncoded.
+    invariant filters.are_in_step(state.splitter, ideal) and receiver.filters().is_near(ideal, 0, 2)
 
     spec last = sender.state_of(feed)
     spec last_receiver = receiver
@@ -246,6 +246,7 @@ pub fn play_on_both(first: Receiver, second: Receiver, arrived: [List<u8>]) -> (
 
   var a = first, b = second, heard_a = [i16(0); 32], heard_b = [i16(0); 32]
   for played, packet in arrived {
+    // The predictors come together in 11 packets, and the mergers in two more.
     invariant a.is_near(b, played)
     invariant if played >= 14 {
       every t in 0..32 { (Int(heard_a[t]) - heard_b[t]).abs() <= 16 }

@@ -238,8 +238,6 @@ inline fn Predictor.follow(
     } by {
       later_codes_are_ignored(self, setup, codes, earlier, k, i)
     }
-
-    prove every k in 0..band_count { bands[i][k] == @track(setup, codes, k, i + 1).sample() }
   }
 
   (@levels, @trends) = (levels, trends)

@@ -51,7 +51,7 @@ proof fn little_is_left(blocks: Int) {
   require blocks >= 11
   claim rounding_gap + gap_left(blocks) < 1 << fraction_bits
 
-  if blocks == 11 { unfold gap_left(11) 12 } else { little_is_left(blocks - 1) }
+  if blocks > 11 { little_is_left(blocks - 1) }
 }
 
 proof fn band_heals(a: Predictor, b: Predictor, setup: Setup, codes: Codes, k: Int, left: Int) {
@@ -125,6 +125,8 @@ pub proof fn gap_shrinks(
 
   // Each part fades by itself, and clipping never moves two values further apart.
   prove 16 * (sixteenths(a.0, keep) - sixteenths(b.0, keep)).abs() <= 13 * (a.0 - b.0).abs() + 16
+
+  // The trend fades a little faster, which makes up for what it adds to the level.
   prove 16 * (sixteenths(a.1, carry) - sixteenths(b.1, carry)).abs() <= 12 * (a.1 - b.1).abs() + 16
 }
 

@@ -149,28 +149,17 @@ proof fn feeds_are_kept(a: [u8], b: [u8], feeds: Int) {
     feeds_are_kept(a, b, last)
     prove setup_in(a, last) == setup_in(b, last)
     codes_are_kept(a, b, start_of(b, last), setup_in(b, last))
-    prove codes_in(a, last) == codes_in(b, last)
   }
 }
 
 proof fn codes_are_kept(a: [u8], b: [u8], start: Int, setup: Setup) {
   require agree(a, b, start, start + setup.bytes())
   claim codes_at(a, start, setup) == codes_at(b, start, setup)
-
-  prove every k in 0..4 {
-    every i in 0..8 {
-      codes_at(a, start, setup)[i][k] == codes_at(b, start, setup)[i][k]
-    }
-  } by {
-    band_is_kept(a, b, start + setup.bytes_before(k), setup.widths[k])
-  }
 }
 
 proof fn band_is_kept(a: [u8], b: [u8], at: Int, width: Width) {
   require agree(a, b, at, at + width)
   claim every i in 0..8 { code_at(a, at, width, i) == code_at(b, at, width, i) }
-
-  prove every j in 0..16 { band_byte(a, at, width, j) == band_byte(b, at, width, j) }
 }
 
 // What the two overlapping stores of a band leave in each of its halves.
@@ -219,7 +208,6 @@ proof fn early_code(bytes: [u8], at: Int, width: Width, index: Int, word: u64) {
     index * width,
     width,
   )
-  cases index
 }
 
 proof fn late_code(bytes: [u8], at: Int, width: Width, index: Int, word: u64) {

@@ -24,7 +24,6 @@ pub proof fn soft_block_is_exact(
   require setup.bytes() == band_count * max_width, setup == last.survey(bands).setup(setup.widths)
   claim next.is_soft() and filters.are_near(last.bands_of(setup, codes), bands, 0)
 
-  prove every k in 0..band_count { setup.widths[k] == max_width and setup.octaves[k] == 0 }
   prove every k in 0..band_count {
     every i in 0..band_size { last.track(setup, codes, k, i + 1).sample() == bands[i][k] }
   } by {
@@ -70,9 +69,7 @@ proof fn soft_sample_is_exact(track: Track, setup: Setup, k: Int, sample: BandSa
 
   claim next.sample() == sample and is_soft(next.level, next.trend) and next.step == 1
 
-  prove (sample - track.predicted(setup, k)).abs() < 16_384
   unit_step_is_exact(sample - track.predicted(setup, k))
-  prove dequantize(code, 1, max_width) == sample - track.predicted(setup, k)
 }
 
 // The prover doesn't know when a float is exact, so the build tries every difference.
@@ -101,5 +98,4 @@ proof fn unit_step_is_exact(difference: i32) {
   claim quantize(difference, 1, max_width) == difference + 16_384
 
   prove exact_differences.end == 16_384
-  prove unit_code(difference) == difference + 16_384
 }

@@ -89,7 +89,6 @@ inline fn put_codes(edit buffer: [u8], start: Size, setup: Setup, codes: Codes) 
   }
 
   for k in 0..band_count {
-    invariant agree(buffer, old buffer, 0, start)
     invariant every j in 0..k {
       are_words_of(first[j], second[j], buffer, start + setup.bytes_before(j), setup.widths[j])
     }
@@ -222,10 +221,6 @@ inline fn get_codes(bytes: [u8], start: Size, setup: Setup) -> Codes {
 
   var first = [u64(0); band_count], second = [u64(0); band_count]
   for k in 0..band_count {
-    invariant every j in 0..k {
-      are_words_of(first[j], second[j], bytes, start + setup.bytes_before(j), setup.widths[j])
-    }
-
     (first[k], second[k]) = get_band(bytes, start + setup.bytes_before(k), setup.widths[k])
   }
 
