@@ -8,6 +8,8 @@
   first note never waits for bits.
 - **Are 16-bit samples enough?** The spec gives no sample size or rate. Samples are 16-bit, and the
   coder is tuned for 48 kHz.
+- **Should a guarantee below 4 bits be allowed?** It is, and nothing wraps there. But loud, harsh
+  sound is then coded so coarsely that a sample can come out with the wrong sign.
 
 ## Rules that must always hold
 1. Every singer hears their mix the same exact number of samples late, and that never changes.

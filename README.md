@@ -54,30 +54,57 @@ benchmark times 60 seconds of sound. On one core of a Xeon server, eight feeds t
 send and 0.2 µs each to play, out of the 667 µs that a packet lasts.
 
 ## What's proved
-- The filters give back any sound exactly, 24 samples later, for as long as they run.
-- Once a receiver has started, and until it's restarted, it plays a packet only in that packet's
-  turn. Each block that it gives out takes one turn, and a refused packet changes nothing.
+The laws about several calls are in proved.stet, and call the real `encode` and `decode`.
+
+**Packets**
 - A link is accepted exactly when it's within the limits above and its guarantees fit together.
 - The bits that a packet gives out always fit in it. Each active feed gets at least its guarantee,
   whatever the sound, and a muted feed gets none.
+- A receiver reads back the very setup and codes that the sender made from its feed's block, or from
+  silence if it's muted. Both ends' predictors follow those codes by the same rule.
+
+**Turns**
+- A receiver plays a packet exactly when it has the right checksum, holds that receiver's feed, and
+  is in its turn. Any turn will do for a new or restarted receiver.
+- Once it has started, each block that it gives out takes one turn. A refused packet changes nothing,
+  and `restart` forgets the turn and nothing else.
+- A new or restarted receiver can join any of a sender's feeds at any time. It then plays every packet
+  that arrives in its turn, through any losses, mutes and restarts of its own.
+
+**Delay**
+- The filters give back any sound exactly, 24 samples later, for as long as they run.
+- So do `encode` and `decode` together, for an unmuted feed that's guaranteed 15 bits, stays between
+  -800 and 800 and loses no packet, however loud the other feeds are.
+- Other sound may lose detail. If its bands were decoded to within some error in three turns running,
+  each sample of the third is within 16 times that error of the one that was sent 24 samples before.
+  That holds after any losses, mutes and restarts of the receiver. How small that error is, is only
+  tested.
+
+**Healing**
+- Whatever a receiver has lost or played before, from the 14th packet in a row that it plays (under
+  10 ms), its sound is within 16 of what it would have been, out of 32,767.
+
+**Safety**
 - `clip` and the last step of the merge give the nearest 16-bit sample, and no sum on the way
   overflows.
-- If a loss has put a predictor wrong, each further sample takes at least 3/16 off its error, apart
-  from a remainder of under half of a sample's lowest bit. This is proved of one step of one band.
 - `encode`, `decode`, `conceal`, `set_active`, `restart` and `clip` never allocate.
 - No sound and no packet can make either end panic.
 
 ## What's only tested
-- The packets and the sound that's heard match a plain version of the codec (tests/plain.tests).
-  That covers coding the differences, packing the codes, and which band gets the spare bits.
-- From end to end, every feed has the same delay.
-- At any bits, a sample that's coded past a rail is heard as that rail. From 4 bits up, sound at full
-  scale also keeps its sign. Below that, coarse codes can change it without any wrap: in random
-  samples at the rails, and at 1 bit, within 3 samples of a square wave's edge.
-- Within 10 ms of a loss, the sound is within 2 of what it would have been, out of 32,767. A loss is
-  still a click, which on pure tones stays under three times the tone's peak.
-- A whole packet is played when its turn comes, and one that's cut short or has a flipped bit is
-  refused.
+- The packets and the sound that's heard match a plain version of the codec (tests/plain.tests), on up
+  to 255 feeds or 400 packets, through mutes, losses, damage, late joins and restarts. That covers
+  the choice of modes and steps, the sums that turn a difference into a code and back, which band gets
+  the spare bits, what `conceal` plays, and the reason that a refusal gives.
+- Loud or coarsely coded feeds also match what was sent best at a delay of 24 samples.
+- At any bits, a sample that's coded past a rail is heard as that rail. From 4 bits up, the tests'
+  sounds at full scale also keep their sign. Below that, coarse codes can change it without any wrap:
+  in random samples at the rails, and at 1 bit, within 3 samples of a square wave's edge.
+- Healing is closer than the proof says. 10 ms after a loss, the sound is within 2.
+- A loss is still a click, which on pure tones has stayed under three times the tone's peak.
+  test/every_pitch.stet tries each whole pitch from 20 Hz up, with a sample of bits, losses, and
+  peaks from 100 to 10,000. At 1 bit it comes close to that, and on the faintest tones rounding
+  alone can pass it.
+- The checksum catches a packet that's cut short or has a flipped bit.
 
 All the test sounds are synthetic. Nobody has yet listened to it on a stage.
 

@@ -1,4 +1,4 @@
-// The proof that the widest codes lose nothing of soft sound. None of this runs.
+// The proof that the widest codes lose nothing of soft sound. Only the build runs any of this.
 part of differences
 
 const soft_level_limit = (filters.soft_band_limit + 1) << fraction_bits
