@@ -139,6 +139,15 @@ test "a tone near 3 kHz thumps no louder than the others" {
   expect peak(hear(0, packets)) < 3 * 3000
 }
 
+// These tones' differences are just over a power of two, where a step is at its coarsest.
+test "a tone near 9 kHz at 1 bit thumps no louder than the others" {
+  (hertz, level) = each((9071.0, 4437), (9061.0, 2219), (9069.0, 554))
+  tone = List.filled_by(32 * 100, at => sounds.sine(hertz, F64(level), at))
+  var packets = send_alone(sounds.in_blocks(tone), 1)
+  for n in each(0, 1)..100 by 2 { packets[n] = [] }
+  expect peak(hear(0, packets)) < 3 * level
+}
+
 test "a dead link fades to silence" {
   packets = send_alone(sounds.blocks(each(Sound.all), 10), 4) + List.filled(50, List<u8>())
   expect peak(hear(0, packets)[32 * 55..]) == 0
