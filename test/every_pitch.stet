@@ -1,6 +1,6 @@
-// Loses packets of a tone at every whole pitch, and checks that the thump stays under three times
-// the tone's peak. A loud thump can hide in a few hertz, between any pitches that a test would
-// pick.
+// Loses packets of a tone at every whole pitch, and checks that the thump stays well under three
+// times the tone's peak. The loudest thumps hide in a few hertz and a sliver of loudness, which no
+// sample would hit. So this leaves room, and fails on the near misses around them.
 import earpiece { Receiver, Sender, block_size }
 import math { tau }
 import random
@@ -39,7 +39,8 @@ fn loudest_heard(packets: [List<u8>], is_lost: fn(Int) -> Bool) -> Int {
 fn main() {
   var rng = random.new(1)
   for hertz in 20..24_000 {
-    for bits in [1, rng.between(2, 4), rng.between(5, 15)] {
+    // A single bit gets the most tries, since its coding depends most on the peak.
+    for bits in [1, 1, 1, 1, rng.between(2, 4), rng.between(5, 15)] {
       peak = rng.between(100, 10_000)
       packets = send_tone(hertz, peak, bits)
       thumps = [
@@ -47,7 +48,7 @@ fn main() {
         loudest_heard(packets, turn => turn % 17 == 5),
         loudest_heard(packets, _ => rng.chance(0.5)),
       ]
-      if thumps.any(thump => thump >= 3 * peak) {
+      if thumps.any(thump => 10 * thump >= 28 * peak) {
         panic("{hertz} Hz with a peak of {peak}, at {bits} bits, reaches {thumps}")
       }
     }
