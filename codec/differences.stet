@@ -70,9 +70,10 @@ const carries: [[Carry; band_count]; 4] = [
   [-6, -12, -12, -12],
 ]
 
-// In the lowest band, this mode makes the loudest thump after a loss, so it has to beat the modes
-// before it by a clear margin. Near 3 kHz it would otherwise win by the luck of a block's phase.
-const ringing_mode = 2
+// The mode that carries the most in each band makes the loudest thump after a loss, so it has to
+// beat the modes before it by a clear margin. For a tone near the middle of the band, it would
+// otherwise win by the luck of a block's phase.
+const ringing_modes: [Mode; band_count] = [2, 3, 3, 3]
 
 // The predictor works in 256ths of a sample, so that what its rounding leaves can't be heard.
 const fraction_bits = 8
@@ -133,7 +134,7 @@ pub simd fn Predictor.survey(self, bands: Bands) -> Survey {
   for mode in 1..4 {
     for k in 0..band_count {
       peak = peaks[mode][k]
-      margin = if (mode == ringing_mode) & (k == 0) { peak >> 2 } else { 0 }
+      margin = if Mode(mode) == ringing_modes[k] { peak >> 2 } else { 0 }
       is_better = peak + margin < best.peaks[k]
       best.modes[k] = if is_better { Mode(mode) } else { best.modes[k] }
       best.peaks[k] = if is_better { peak } else { best.peaks[k] }

@@ -68,12 +68,13 @@ pub fn Band.peak(self, samples: [Int], mode: Int) -> Int {
   peak
 }
 
-// The mode with the lowest peak. The lowest band only tries mode 2 if it's clearly better than the
-// two before it.
+// The mode with the lowest peak. The one that rings longest is only tried if it's clearly better
+// than those before it.
 pub fn Band.best_mode(self, samples: [Int]) -> Int {
   peaks = List.filled_by(4, mode => @peak(samples, mode))
-  may_ring = @index > 0 or 5 * peaks[2] / 4 < min(peaks[0], peaks[1])
-  modes = [0, 1, 2, 3].filter(mode => mode != 2 or may_ring)
+  ringing = if @index == 0 { 2 } else { 3 }
+  may_ring = peaks[..ringing].all(peak => 5 * peaks[ringing] / 4 < peak)
+  modes = [0, 1, 2, 3].filter(mode => mode != ringing or may_ring)
   modes.min_by(mode => peaks[mode]) else panic("there are modes")
 }
 
