@@ -17,3 +17,14 @@ test "a belt pack finds a sender that has been restarted" {
     expect receiver.missed == 0
   }
 }
+
+test "a belt pack doesn't follow a link that has fallen behind" {
+  var sender = Sender(40, [4]), receiver = Receiver(0)
+  var packets = List.filled(2 * turns_per_second, [u8(0); 40])
+  for edit packet in packets { sender.encode([[1000; block_size]], edit packet) }
+  for packet in packets[..10] { _ = play(edit receiver, packet[..]) }
+
+  // The link stalls for a fifth of a second, and then carries on from where it was.
+  for _ in 0..turns_per_second / 5 { _ = play(edit receiver, none) }
+  for packet in packets[10..] { expect play(edit receiver, packet[..]) == [0; block_size] }
+}
