@@ -34,6 +34,11 @@ const musicians: List<Musician> = [
 
 // What a belt pack does in each turn. It always has a block to play.
 fn play(edit receiver: Receiver, arrived: [u8]?) -> Block {
+  // The singer never falls further behind.
+  claim if old receiver.due is some(due) {
+    receiver.due is some(next) and i16.wrap(next -% due) > 0
+  }
+
   // After a second with nothing to play, the sender may have been restarted.
   if receiver.missed >= turns_per_second { receiver.restart() }
   packet = arrived else return receiver.conceal()
