@@ -3,7 +3,10 @@
 ## Open questions
 - **What should a receiver do when packets stay out of turn,** as after the sender restarts, or if
   the two ends don't share a sample clock? Following them would change the delay, which the spec
-  forbids. So it refuses them and fades to silence, until its host calls `restart`.
+  forbids. So it refuses them and fades to silence, until its host calls `restart`. The demo does
+  that when it's told of a new sender, or after a second of early packets, which shortens the delay.
+- **Should a packet say which run of the sender made it?** It doesn't, so the host has to send that.
+  It would take a byte or two, and a new format.
 - **Is a feed active while it's silent?** Here it is, until its host mutes it, so that a singer's
   first note never waits for bits.
 - **Are 16-bit samples enough?** The spec gives no sample size or rate. Samples are 16-bit, and the

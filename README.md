@@ -38,10 +38,13 @@ fn main() {
   mix is two feeds.
 - **Muting.** `sender.set_active(feed, false)` silences a feed and lends its bits to the others.
 - **Turns.** The first packet that a receiver plays fixes the turn of every later one. It refuses a
-  packet that's `:late` or `:early`, and you can offer an early one again in its turn. To ride out
-  jitter, hold the first packet back for a turn or two. Both ends need the same sample clock.
-- **Restarting.** When the sender has been restarted, call `receiver.restart()`. `play` in
-  demo/main.stet does that after a second with nothing to play.
+  packet that's `:late` or `:early`, and you can offer one that's a few turns early again in its
+  turn. To ride out jitter, hold the first packet back for a turn or two. Both ends need the same
+  sample clock.
+- **Restarting.** When the sender has been restarted, call `receiver.restart()`. Your program has to
+  send that news itself, since a new sender's packets just look late or early, by up to 22 seconds.
+  Don't restart because of silence or late packets: if the link has fallen behind, its lag would
+  stay in the singer's ears. `BeltPack.play` in demo/main.stet shows a safe way.
 
 The packet's format is at the top of codec/packets.stet.
 

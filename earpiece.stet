@@ -273,6 +273,15 @@ pub simd fn Receiver.decode(edit self, packet: [u8]) -> Block fails Refusal {
   claim @feed == old @feed
   claim if succeeds { @missed == 0 and @did_play(old self, packet, result) }
 
+  // A host can rely on these to tell a packet whose turn is to come from one whose turn has gone.
+  claim if fails :early(count) {
+    1 <= count < 32_768 and @due is some(due) and packet.le16(0) == due +% u16.wrap(count)
+  }
+
+  claim if fails :late(count) {
+    1 <= count <= 32_768 and @due is some(due) and packet.le16(0) == due -% u16.wrap(count)
+  }
+
   opened = packets.open(packet) else fail :damaged
   if @feed >= opened.feeds { fail :no_such_feed }
   if @due is some(due) and opened.number != due {
@@ -299,7 +308,8 @@ pub fn Receiver.conceal(edit self) -> Block {
   @merger.merge(@predictor.coast())
 }
 
-// Lets the next packet fix the turns anew, as is needed after the sender has been restarted.
+// Lets the next packet fix the turns anew, as is needed after the sender has been restarted. If
+// that packet is late, so is all the sound from then on. So don't call this because of silence.
 pub fn Receiver.restart(edit self) {
   claim never allocates
   claim never frees

@@ -32,17 +32,43 @@ const musicians: List<Musician> = [
   },
 ]
 
-// What a belt pack does in each turn. It always has a block to play.
-fn play(edit receiver: Receiver, arrived: [u8]?) -> Block {
-  // The singer never falls further behind.
-  claim if old receiver.due is some(due) {
-    receiver.due is some(next) and i16.wrap(next -% due) > 0
+// A packet can't show whether its sender has been restarted or it's just late. So the desk counts
+// its sender's runs, and sends that beside each packet.
+data Arrival { run: Int, packet: [u8] }
+
+data BeltPack { receiver: Receiver, run: Int = 0 }
+
+fn BeltPack.new(feed: Size) -> BeltPack { BeltPack { receiver: Receiver(feed) } }
+
+// Takes one turn. It always has a block to play.
+fn BeltPack.play(edit self, arrived: Arrival?) -> Block {
+  claim never allocates
+
+  // While a sender runs, the singer never falls further behind it.
+  claim if @run <= old @run and old @receiver.due is some(due) {
+    @receiver.due is some(next) and 1 <= next -% due <= 32_768
   }
 
-  // After a second with nothing to play, the sender may have been restarted.
-  if receiver.missed >= turns_per_second { receiver.restart() }
-  packet = arrived else return receiver.conceal()
-  receiver.decode(packet) catch _ { receiver.conceal() }
+  arrival = arrived else return @receiver.conceal()
+  if arrival.run < @run { return @receiver.conceal() }
+  if arrival.run > @run {
+    @run = arrival.run
+    @receiver.restart()
+  }
+
+  @receiver.decode(arrival.packet) catch refusal {
+    // If the first packet was held up, all the rest are early, and would never be played.
+    if refusal is :early(_) and @receiver.missed >= turns_per_second {
+      // This is a copy, so that a packet that turns out to be damaged leaves the turns alone.
+      var sooner = copy @receiver
+      sooner.restart()
+      block = sooner.decode(arrival.packet) catch _ { return @receiver.conceal() }
+      @receiver = sooner
+      return block
+    }
+
+    @receiver.conceal()
+  }
 }
 
 fn mixed_block(faders: Faders, turn: Int) -> Block {
@@ -59,18 +85,14 @@ data Take { sent: List<i16> = [], heard: List<i16> = [], bits: List<Int> = [] }
 
 fn perform(turns: Size, loss: F64) -> List<Take> {
   var sender = Sender(packet_size, musicians.map(musician => musician.guaranteed_bits))
-  var receivers = List.filled_by(musicians.size, feed => Receiver(feed))
+  var packs = List.filled_by(musicians.size, feed => BeltPack(feed))
   var packet = [u8(0); packet_size], rng = random.new(1)
   var takes = List.filled(musicians.size, Take {})
   for turn in 0..turns {
     blocks = musicians.map(musician => mixed_block(musician.faders, turn))
     sender.encode(blocks, edit packet)
-    for feed, edit receiver in receivers {
-      block = if rng.chance(loss) {
-        play(edit receiver, none)
-      } else {
-        play(edit receiver, packet[..])
-      }
+    for feed, edit pack in packs {
+      block = if rng.chance(loss) { pack.play(none) } else { pack.play(Arrival { run: 0, packet }) }
 
       takes[feed].sent.extend(blocks[feed])
       takes[feed].heard.extend(block)
