@@ -71,6 +71,8 @@ The laws about several calls are in proved.stet, and call the real `encode` and 
   is in its turn. Any turn will do for a new or restarted receiver.
 - Once it has started, each block that it gives out takes one turn. A refused packet changes nothing,
   and `restart` forgets the turn and nothing else.
+- A refusal that says `:early` or `:late` is right about which, and by how many turns, as far as
+  16-bit packet numbers can tell.
 - A new or restarted receiver can join any of a sender's feeds at any time. It then plays every packet
   that arrives in its turn, through any losses, mutes and restarts of its own.
 
@@ -86,6 +88,7 @@ The laws about several calls are in proved.stet, and call the real `encode` and 
 **Healing**
 - Whatever a receiver has lost or played before, from the 14th packet in a row that it plays (under
   10 ms), its sound is within 16 of what it would have been, out of 32,767.
+- From the 14th turn in a row that's lost or muted, its sound is within 16 of silence.
 
 **Safety**
 - `clip` and the last step of the merge give the nearest 16-bit sample, and no sum on the way
@@ -97,7 +100,7 @@ The laws about several calls are in proved.stet, and call the real `encode` and 
 - The packets and the sound that's heard match a plain version of the codec (tests/plain.tests), on up
   to 255 feeds or 400 packets, through mutes, losses, damage, late joins and restarts. That covers
   the choice of modes and steps, the sums that turn a difference into a code and back, which band gets
-  the spare bits, what `conceal` plays, and the reason that a refusal gives.
+  the spare bits, and which refusals say `:damaged` or `:no_such_feed`.
 - Loud or coarsely coded feeds also match what was sent best at a delay of 24 samples.
 - At any bits, a sample that's coded past a rail is heard as that rail. From 4 bits up, the tests'
   sounds at full scale also keep their sign. Below that, coarse codes can change it without any wrap:

@@ -303,6 +303,10 @@ pub fn Receiver.conceal(edit self) -> Block {
   claim if old @due is some(due) { @due == due +% 1 } else { @due is none }
   claim @feed == old @feed and @missed == min(old @missed + 1, u32.max_value())
 
+  // It sounds like a packet that has nothing in it.
+  claim @did_play(old self, [], result)
+
+  proof packets.nothing_reads_as_zeros(@feed)
   if @due is some(due) { @due = due +% 1 }
   @missed = @missed.saturating_add(1)
   @merger.merge(@predictor.coast())

@@ -101,6 +101,34 @@ internal proof fn turn_heals(
   }
 }
 
+// What's true of any receiver whose last few turns had no bits.
+internal spec fn Receiver.has_faded(self, turns: Int) -> Bool {
+  @is_near(Receiver { feed: @feed }, turns)
+}
+
+// Fading is healing towards a receiver that has only ever been silent.
+internal proof fn turn_fades(
+  last: Receiver,
+  next: Receiver,
+  block: Block,
+  packet: [u8],
+  turns: Int,
+) {
+  require next.did_play(last, packet, block), packets.bytes_given(packet, last.feed) == 0
+  require next.feed == last.feed, turns >= 0, last.has_faded(turns)
+  claim next.has_faded(turns + 1)
+  claim if turns >= 13 {
+    every t in 0..32 { Int(block[t]).abs() <= 16 }
+  }
+
+  silent = Receiver { feed: last.feed }
+  differences.silence_lasts(
+    packets.setup_in(packet, last.feed),
+    packets.codes_in(packet, last.feed),
+  )
+  turn_heals(last, next, block, silent, silent, [0; 32], packet, turns)
+}
+
 // The parts of each end that the laws in proved.stet speak of.
 internal spec fn Sender.next_number(self) -> u16 { @number }
 

@@ -261,3 +261,40 @@ pub fn play_on_both(first: Receiver, second: Receiver, arrived: [List<u8>]) -> (
 
   (heard_a, heard_b)
 }
+
+// Nothing is left ringing in a singer's ear. Whatever a receiver has played, its sound is within 16
+// of silence from the 14th turn in a row that's lost or muted. This returns its last block.
+pub fn fall_silent(
+  edit sender: Sender,
+  edit receiver: Receiver,
+  edit packet: [u8],
+  turns: [(List<Block>, Bool)],
+) -> Block fails Refusal {
+  require receiver.feed < sender.feed_count(), packet.size == sender.packet_size
+  require every (blocks, is_lost) in turns {
+    blocks.size == sender.feed_count() and (is_lost or not sender.is_active(receiver.feed))
+  }
+
+  proved require receiver.due is none or receiver.due == sender.next_number()
+  claim succeeds
+  claim if succeeds and turns.size >= 14 {
+    every t in 0..32 { Int(result[t]).abs() <= 16 }
+  }
+
+  var heard = [i16(0); 32]
+  for taken, (blocks, is_lost) in turns {
+    invariant receiver.due is none or receiver.due == sender.next_number()
+    invariant receiver.feed == old receiver.feed and receiver.has_faded(taken)
+    invariant sender.is_active(receiver.feed) == (old sender).is_active(receiver.feed)
+    invariant if taken >= 14 {
+      every t in 0..32 { Int(heard[t]).abs() <= 16 }
+    }
+
+    spec last = receiver
+    sender.encode(blocks, edit packet)
+    heard = if is_lost { receiver.conceal() } else { receiver.decode(packet) }
+    proof earpiece.turn_fades(last, receiver, heard, if is_lost { [] } else { packet }, taken)
+  }
+
+  heard
+}

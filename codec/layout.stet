@@ -135,6 +135,10 @@ pub spec fn read_alike(a: [u8], b: [u8], feeds: Int) -> Bool {
   }
 }
 
+pub proof fn nothing_reads_as_zeros(feed: Int) {
+  claim setup_in([], feed) == Setup {} and codes_in([], feed) == [[0; 4]; 8]
+}
+
 // The first few feeds only depend on the header, and on their own setups and codes.
 proof fn feeds_are_kept(a: [u8], b: [u8], feeds: Int) {
   require feeds >= 0, agree(a, b, 0, 3 + 5 * feeds), agree(a, b, start_of(b, 0), start_of(b, feeds))
