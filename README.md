@@ -63,6 +63,7 @@ The laws about several calls are in proved.stet, and call the real `encode` and 
 - A link is accepted exactly when it's within the limits above and its guarantees fit together.
 - The bits that a packet gives out always fit in it. Each active feed gets at least its guarantee,
   whatever the sound, and a muted feed gets none.
+- No feed gets spare bits ahead of one that needs them more. How a need is measured is only tested.
 - A receiver reads back the very setup and codes that the sender made from its feed's block, or from
   silence if it's muted. Both ends' predictors follow those codes by the same rule.
 

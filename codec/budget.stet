@@ -61,6 +61,22 @@ spec fn Share.is_like(self, other: Share) -> Bool {
 
 spec fn Share.is_full(self) -> Bool { not @is_active or @bytes() == max_bytes }
 
+spec fn Share.noise(self, k: Int) -> Int {
+  require 0 <= k < band_count
+
+  @needs[k] - 4 * @widths[k]
+}
+
+// Whether no band that could take another byte is noisier than a level.
+spec fn Share.is_down_to(self, level: Int) -> Bool {
+  not @is_active or every k in 0..band_count { @widths[k] == max_width or @noise(k) <= level }
+}
+
+// Whether some band here needs its last byte as much as any of the other feed's bands would.
+spec fn Share.outranks(self, other: Share) -> Bool {
+  any k in 0..band_count { @widths[k] > 0 and other.is_down_to(@noise(k) + 4) }
+}
+
 // Sets each share's widths.
 pub simd fn divide(edit shares: [Share], bytes: Size) {
   proved require shares.sum(share => share.guarantee) <= bytes
@@ -69,6 +85,13 @@ pub simd fn divide(edit shares: [Share], bytes: Size) {
 
   // No byte is left over that an active feed could use.
   claim shares.sum(share => share.bytes()) == bytes or every share in shares { share.is_full() }
+
+  // No feed gets spare bytes ahead of one that needs them more.
+  claim every i in 0..shares.size {
+    every j in 0..shares.size {
+      shares[i].bytes() <= shares[i].guarantee or shares[i].outranks(shares[j])
+    }
+  }
 
   for i in 0..shares.size {
     invariant every j in 0..i {
@@ -88,6 +111,11 @@ inline fn pour(edit shares: [Share], bytes: Size) {
   claim every i in 0..shares.size { shares[i].grew_from(old shares[i]) }
   claim shares.sum(share => share.bytes()) <= bytes
   claim shares.sum(share => share.bytes()) == bytes or every share in shares { share.is_full() }
+  claim every i in 0..shares.size {
+    every j in 0..shares.size {
+      shares[i].widths == old shares[i].widths or shares[i].outranks(shares[j])
+    }
+  }
 
   level = lowest_level(shares, bytes)
 
@@ -97,6 +125,7 @@ inline fn pour(edit shares: [Share], bytes: Size) {
   for k in 0..band_count {
     invariant left >= 0 and shares.sum(share => share.bytes_at(level)) + left == bytes
     invariant every j in 0..shares.size { shares[j].grew_from(old shares[j]) }
+    invariant every j in 0..shares.size { shares[j].grew_by_need(old shares[j], level) }
     invariant every j in 0..shares.size {
       shares[j].bytes_at(level - 1) == (old shares[j]).bytes_at(level - 1)
     }
@@ -108,6 +137,7 @@ inline fn pour(edit shares: [Share], bytes: Size) {
     for i, edit share in shares {
       invariant left >= 0 and shares.sum(each => each.bytes_at(level)) + left == bytes
       invariant every j in 0..shares.size { shares[j].grew_from(old shares[j]) }
+      invariant every j in 0..shares.size { shares[j].grew_by_need(old shares[j], level) }
       invariant every j in 0..shares.size {
         shares[j].bytes_at(level - 1) == (old shares[j]).bytes_at(level - 1)
       }
@@ -129,10 +159,18 @@ inline fn pour(edit shares: [Share], bytes: Size) {
   prove shares.sum(share => share.bytes_at(level - 1))
     == (old shares).sum(share => share.bytes_at(level - 1))
   prove left == 0 or level == -128
+  prove every j in 0..shares.size { shares[j].is_down_to(level) }
 }
 
 spec fn Share.grew_from(self, before: Share) -> Bool {
   @is_like(before) and @bytes() >= before.bytes() and (@is_active or @bytes() == before.bytes())
+}
+
+// Whether each band that has grown would be at or above a level of noise without its last byte.
+spec fn Share.grew_by_need(self, before: Share, level: Level) -> Bool {
+  every k in 0..band_count {
+    @widths[k] == before.widths[k] or (@widths[k] > 0 and @noise(k) + 4 >= level)
+  }
 }
 
 // Whether the noise of the first few bands is down to a level.
