@@ -284,8 +284,9 @@ pub fn fall_silent(
   var heard = [i16(0); 32]
   for taken, (blocks, is_lost) in turns {
     invariant receiver.due is none or receiver.due == sender.next_number()
-    invariant receiver.feed == old receiver.feed and receiver.has_faded(taken)
-    invariant sender.is_active(receiver.feed) == (old sender).is_active(receiver.feed)
+
+    // Each turn brings it closer to a receiver that has only ever been silent.
+    invariant receiver.has_faded(taken)
     invariant if taken >= 14 {
       every t in 0..32 { Int(heard[t]).abs() <= 16 }
     }

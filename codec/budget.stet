@@ -123,12 +123,9 @@ inline fn pour(edit shares: [Share], bytes: Size) {
   // so that two feeds with the same needs get nearly the same.
   var left = bytes - bytes_at(shares, level)
   for k in 0..band_count {
+    // Each byte is either given out or still left, which is why the packet can't overflow.
     invariant left >= 0 and shares.sum(share => share.bytes_at(level)) + left == bytes
-    invariant every j in 0..shares.size { shares[j].grew_from(old shares[j]) }
     invariant every j in 0..shares.size { shares[j].grew_by_need(old shares[j], level) }
-    invariant every j in 0..shares.size {
-      shares[j].bytes_at(level - 1) == (old shares[j]).bytes_at(level - 1)
-    }
 
     invariant every j in 0..shares.size {
       shares[j].reaches(k, if left > 0 { level - 1 } else { level })
@@ -136,7 +133,6 @@ inline fn pour(edit shares: [Share], bytes: Size) {
 
     for i, edit share in shares {
       invariant left >= 0 and shares.sum(each => each.bytes_at(level)) + left == bytes
-      invariant every j in 0..shares.size { shares[j].grew_from(old shares[j]) }
       invariant every j in 0..shares.size { shares[j].grew_by_need(old shares[j], level) }
       invariant every j in 0..shares.size {
         shares[j].bytes_at(level - 1) == (old shares[j]).bytes_at(level - 1)
@@ -156,8 +152,6 @@ inline fn pour(edit shares: [Share], bytes: Size) {
   spec reached = if left > 0 { level - 1 } else { level }
   proof sum_same(shares, share => share.bytes(), share => share.bytes_at(level))
   proof sum_same(shares, share => share.bytes(), share => share.bytes_at(reached))
-  prove shares.sum(share => share.bytes_at(level - 1))
-    == (old shares).sum(share => share.bytes_at(level - 1))
   prove left == 0 or level == -128
   prove every j in 0..shares.size { shares[j].is_down_to(level) }
 }

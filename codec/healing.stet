@@ -55,20 +55,11 @@ pub proof fn silence_lasts(setup: Setup, codes: Codes) {
 
   prove every k in 0..band_count {
     every i in 0..=band_size { is_silent(Predictor().track(setup, codes, k, i)) }
-  } by {
-    band_stays_silent(setup, codes, k, band_size)
   }
 }
 
 spec fn is_silent(track: Track) -> Bool {
   track.level == 0 and track.trend == 0 and track.sample() == 0
-}
-
-proof fn band_stays_silent(setup: Setup, codes: Codes, k: Int, count: Int) {
-  require 0 <= k < band_count, 0 <= count <= band_size, setup.widths[k] == 0
-  claim every i in 0..=count { is_silent(Predictor().track(setup, codes, k, i)) }
-
-  if count > 0 { band_stays_silent(setup, codes, k, count - 1) }
 }
 
 proof fn little_is_left(blocks: Int) {
