@@ -5,14 +5,19 @@
   the two ends don't share a sample clock? Following them would change the delay, which the spec
   forbids. So it refuses them and fades to silence, until its host calls `restart`. The demo does
   that when it's told of a new sender, or after a second of early packets, which shortens the delay.
+  It stays silent for as long as packets are late.
 - **Should a packet say which run of the sender made it?** It doesn't, so the host has to send that.
   It would take a byte or two, and a new format.
 - **Is a feed active while it's silent?** Here it is, until its host mutes it, so that a singer's
   first note never waits for bits.
 - **Are 16-bit samples enough?** The spec gives no sample size or rate. Samples are 16-bit, and the
   coder is tuned for 48 kHz.
-- **Should a guarantee below 4 bits be allowed?** It is, and nothing wraps there. But loud, harsh
-  sound is then coded so coarsely that a sample can come out with the wrong sign.
+- **Should a guarantee below 5 bits be allowed?** It is, and nothing wraps there. But loud, harsh
+  sound is then coded so coarsely that a sample can come out with the wrong sign. At 1 or 2 bits,
+  that can be as loud as a wrap.
+- **Should there be a limit on the click of a loss or a mute?** The spec gives none, so there's only
+  full scale, and either can be several times the sound's peak. Fading a feed out would spare a
+  mute its click, but would hold on to its bits for a few more packets.
 
 ## Rules that must always hold
 1. Every singer hears their mix the same exact number of samples late, and that never changes.
@@ -29,7 +34,9 @@
 - Spare bits go to the loudest differences, and favor the bands below 12 kHz. So a quiet feed beside
   loud ones gets just its guarantee. No feed gets more than 15 bits a sample.
 - A band's need rises at once, and falls by about 1.5 dB in each packet.
-- Each packet gives every band its first step, which then adjusts itself from sample to sample.
-- Muting takes effect in the next packet, with no fade.
+- Each packet gives every band its first step, which then adjusts itself from sample to sample. It
+  can grow in a band of 3 bits or more, and shrink in one of 2 or 3. At 1 bit it stays as it is.
+- Muting takes effect in the next packet, with no fade, and clicks as a loss does.
 - A receiver is silent before its first packet, and dies away to silence when packets stop.
-- Packet numbers wrap after 65,536, so one that's half of that or more ahead counts as late.
+- Packet numbers wrap after 65,536, so one that's half of that or more ahead counts as late. One
+  that's more than half of it late counts as early, and one that's all of it late (44 s) is played.

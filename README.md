@@ -63,7 +63,8 @@ The laws about several calls are in proved.stet, and call the real `encode` and 
 - A link is accepted exactly when it's within the limits above and its guarantees fit together.
 - The bits that a packet gives out always fit in it. Each active feed gets at least its guarantee,
   whatever the sound, and a muted feed gets none.
-- No feed gets spare bits ahead of one that needs them more. How a need is measured is only tested.
+- A feed only gets spare bits if one of its bands needs its last bit as much as any band needs
+  another. How a need is measured is only tested.
 - A receiver reads back the very setup and codes that the sender made from its feed's block, or from
   silence if it's muted. Both ends' predictors follow those codes by the same rule.
 
@@ -85,6 +86,8 @@ The laws about several calls are in proved.stet, and call the real `encode` and 
   each sample of the third is within 16 times that error of the one that was sent 24 samples before.
   That holds after any losses, mutes and restarts of the receiver. How small that error is, is only
   tested.
+- These take each packet to arrive in the turn that it's sent, or not at all. However late the first
+  packet is that a new or restarted receiver plays, all of its sound is that much later.
 
 **Healing**
 - Whatever a receiver has lost or played before, from the 14th packet in a row that it plays (under
@@ -93,24 +96,27 @@ The laws about several calls are in proved.stet, and call the real `encode` and 
 
 **Safety**
 - `clip` and the last step of the merge give the nearest 16-bit sample, and no sum on the way
-  overflows.
+  overflows. That a difference beyond a band's codes gets the nearest one is only tested.
 - `encode`, `decode`, `conceal`, `set_active`, `restart` and `clip` never allocate.
 - No sound and no packet can make either end panic.
 
 ## What's only tested
-- The packets and the sound that's heard match a plain version of the codec (tests/plain.tests), on up
-  to 255 feeds or 400 packets, through mutes, losses, damage, late joins and restarts. That covers
-  the choice of modes and steps, the sums that turn a difference into a code and back, which band gets
-  the spare bits, and which refusals say `:damaged` or `:no_such_feed`.
+- The packets and the sound that's heard match a plain version of the codec (tests/plain.tests), on
+  up to 255 feeds or 400 packets, through mutes, losses, damage, late joins and restarts. That
+  covers the choice of modes and steps, the sums that turn a difference into a code and back, how a
+  feed's bits are split among its bands, and which refusals say `:damaged` or `:no_such_feed`.
 - Loud or coarsely coded feeds also match what was sent best at a delay of 24 samples.
 - At any bits, a sample that's coded past a rail is heard as that rail. From 4 bits up, the tests'
-  sounds at full scale also keep their sign. Below that, coarse codes can change it without any wrap:
-  in random samples at the rails, and at 1 bit, within 3 samples of a square wave's edge.
+  sounds at full scale also keep their sign. But coarse codes can change it without any wrap. That
+  has been seen at 1 bit in high tones and at a square wave's edges, at 2 bits in overdriven high
+  tones, at 3 in random samples at the rails, and at 4 in a sound that was searched for. At 1 or 2
+  bits, a sample at one rail can be heard at the other.
 - Healing is closer than the proof says. 10 ms after a loss, the sound is within 2.
 - A loss is still a click, which on pure tones has stayed under three times the tone's peak.
   test/every_pitch.stet tries each whole pitch from 20 Hz up, with a sample of bits, losses, and
-  peaks from 100 to 10,000. At 1 bit it comes close to that, and on the faintest tones rounding
-  alone can pass it.
+  peaks from 100 to 10,000. On the faintest tones, rounding alone can pass that. So can square or
+  overdriven sound, which has reached four times its peak. At 1 bit, the harshest noise has reached
+  nearly five times with no loss at all.
 - The checksum catches a packet that's cut short or has a flipped bit.
 
 All the test sounds are synthetic. Nobody has yet listened to it on a stage.
