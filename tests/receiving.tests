@@ -71,6 +71,35 @@ test "sound at full scale clips, and never wraps" {
   for at in 24..sent.size { expect heard[at].sign() == sent[at].sign() }
 }
 
+// Sends a tone that's too loud for 16 bits, and returns the samples that went in at a rail and were
+// heard with another sign, each as its position and what was heard.
+fn cracks(hertz: Int, level: Int, bits: Int) -> List<(Int, Int)> {
+  sent = List.filled_by(32 * 40, at => Int(earpiece.clip(sounds.sine(F64(hertz), F64(level), at))))
+  heard = hear(0, send_alone(sounds.in_blocks(sent), bits))
+  var found = List<(Int, Int)>()
+  for at, sample in heard[24..] {
+    if sent[at] is -32_768 | 32_767 and sample.sign() != sent[at].sign() {
+      found.push((at, sample))
+    }
+  }
+
+  found
+}
+
+// This asks the sender, so that the tests cover whatever it accepts.
+fn lowest_guarantee() -> Int {
+  for bits in 0..=15 {
+    _ = Sender(500, [bits]) catch _ { continue }
+    return bits
+  }
+
+  panic("no guarantee is accepted")
+}
+
+test "an overdriven tone at 14,300 Hz keeps its sign on the lowest guarantee" {
+  expect cracks(14_300, 90_000, lowest_guarantee()) == []
+}
+
 // At 1 bit the upper bands get next to nothing, which blurs an edge. A wrap would show between
 // them.
 test "a square wave at full scale keeps its sign below 4 bits, but for blurred edges at 1 bit" {
