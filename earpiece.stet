@@ -75,7 +75,7 @@ internal data Feed {
 pub fn Sender.new(packet_size: Size, guaranteed_bits: [Int]) -> Sender fails BadLink {
   claim succeeds
     == (guaranteed_bits.size <= 255
-      and guaranteed_bits.all(bits => 1 <= bits <= 15)
+      and guaranteed_bits.all(bits => 3 <= bits <= 15)
       and 7 + guaranteed_bits.sum(bits => 5 + 4 * bits) <= packet_size)
   claim if succeeds {
     result.packet_size == packet_size and result.feed_count() == guaranteed_bits.size

@@ -100,6 +100,13 @@ test "an overdriven tone at 14,300 Hz keeps its sign on the lowest guarantee" {
   expect cracks(14_300, 90_000, lowest_guarantee()) == []
 }
 
+type Pitch = Int where 20 <= it < 24_000
+type Overload = Int where 32_768 <= it <= 1_000_000
+
+test "any overdriven tone keeps its sign on any guarantee" (hertz: Pitch, level: Overload) {
+  for bits in lowest_guarantee()..=15 { expect cracks(hertz, level, bits) == [] }
+}
+
 // At 1 bit the upper bands get next to nothing, which blurs an edge. A wrap would show between
 // them.
 test "a square wave at full scale keeps its sign below 4 bits, but for blurred edges at 1 bit" {
