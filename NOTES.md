@@ -12,9 +12,6 @@
   first note never waits for bits.
 - **Are 16-bit samples enough?** The spec gives no sample size or rate. Samples are 16-bit, and the
   coder is tuned for 48 kHz.
-- **Should a guarantee below 5 bits be allowed?** It is, and nothing wraps there. But loud, harsh
-  sound is then coded so coarsely that a sample can come out with the wrong sign. At 1 or 2 bits,
-  that can be as loud as a wrap.
 - **Should there be a limit on the click of a loss or a mute?** The spec gives none, so there's only
   full scale, and either can be several times the sound's peak. Fading a feed out would spare a
   mute its click, but would hold on to its bits for a few more packets.
@@ -31,6 +28,7 @@
 ## Other rules
 - A guarantee counts only the bits of a feed's samples. Its 5 bytes of setup are extra, and are sent
   even while it's muted.
+- A sender refuses a guarantee below 3 bits, but a receiver plays packets that have fewer.
 - Spare bits go to the loudest differences, and favor the bands below 12 kHz. So a quiet feed beside
   loud ones gets just its guarantee. No feed gets more than 15 bits a sample.
 - A band's need rises at once, and falls by about 1.5 dB in each packet.

@@ -34,7 +34,7 @@ fn main() {
 
 - **Sizing a link.** A packet needs 7 bytes, and for each feed 5 more, plus 4 for each guaranteed
   bit. Anything beyond that goes where it's needed. At 48 kHz there are 1,500 packets a second, so
-  96 bytes make 1.15 Mbit/s. A link has up to 255 feeds, with guarantees from 1 to 15 bits. A stereo
+  96 bytes make 1.15 Mbit/s. A link has up to 255 feeds, with guarantees from 3 to 15 bits. A stereo
   mix is two feeds.
 - **Muting.** `sender.set_active(feed, false)` silences a feed and lends its bits to the others.
 - **Turns.** The first packet that a receiver plays fixes the turn of every later one. It refuses a

@@ -25,6 +25,9 @@ pub const filter_delay = filters.delay
 pub const delay = block_size + filter_delay
 
 pub const max_feeds = packets.max_feeds
+
+// The range of a guarantee. With fewer bits, an overdriven tone can be heard with the wrong sign.
+pub const min_bits = 3
 pub const max_bits = differences.max_width
 
 pub type Block = filters.Block
@@ -38,7 +41,8 @@ BadLink is Shown {
   fn text(self) -> Text {
     match self {
       :too_many_feeds => "a link can't have more than {max_feeds} feeds"
-      :bad_guarantee(feed) => "feed {feed}'s guarantee has to be from 1 to {max_bits} bits a sample"
+      :bad_guarantee(feed) =>
+        "feed {feed}'s guarantee has to be from {min_bits} to {max_bits} bits a sample"
       :packet_too_small(needed) => "these guarantees need a packet of at least {needed} bytes"
     }
   }
@@ -92,12 +96,12 @@ pub fn Sender.new(packet_size: Size, guaranteed_bits: [Int]) -> Sender fails Bad
   var shares = List<Share>()
   for feed, bits in guaranteed_bits {
     invariant shares.size == feed and every i in 0..feed {
-      1 <= guaranteed_bits[i] <= 15
+      3 <= guaranteed_bits[i] <= 15
         and shares[i].is_active
         and shares[i].guarantee == 4 * guaranteed_bits[i]
     }
 
-    if not (1 <= bits <= max_bits) { fail :bad_guarantee(feed) }
+    if not (min_bits <= bits <= max_bits) { fail :bad_guarantee(feed) }
     shares.push(Share(bits * block_size / 8))
   }
 

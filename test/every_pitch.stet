@@ -39,8 +39,8 @@ fn loudest_heard(packets: [List<u8>], is_lost: fn(Int) -> Bool) -> Int {
 fn main() {
   var rng = random.new(1)
   for hertz in 20..24_000 {
-    // A single bit gets the most tries, since its coding depends most on the peak.
-    for bits in [1, 1, 1, 1, rng.between(2, 4), rng.between(5, 15)] {
+    // The fewest bits get the most tries, since their coding depends most on the peak.
+    for bits in [3, 3, 3, 3, rng.between(3, 4), rng.between(5, 15)] {
       peak = rng.between(100, 10_000)
       packets = send_tone(hertz, peak, bits)
       thumps = [

@@ -2,7 +2,7 @@ import earpiece { Block, Receiver, Refusal, Sender }
 import ./plain
 import ./sounds { Sound }
 
-type Bits = Int where 1 <= it <= 15
+type Bits = Int where 3 <= it <= 15
 type Feeds = List<(Sound, Bits)> where 1 <= it.size <= 4
 
 fn send(size: Size, bits: [Int], feeds: [List<Block>]) -> List<List<u8>> {
@@ -44,7 +44,7 @@ test "what's heard matches the plain version" (feeds: Feeds, spare: u8, seed: u8
 test "every feed has the same delay, whatever its sound and its bits" {
   expect earpiece.filter_delay == 24 and earpiece.delay == 56
   recordings = [Sound.chord, :hiss, :noise, :clicks].map(sound => sounds.blocks(sound, 30))
-  packets = send(each(79, 120, 400), [4, 3, 2, 4], recordings)
+  packets = send(each(83, 120, 400), [4, 3, 3, 4], recordings)
   for feed, blocks in recordings {
     (heard, sent) = (hear(feed, packets), sounds.joined(blocks))
     delays = List.filled_by(64, delay => sounds.energy(errors(heard, sounds.delayed(sent, delay))))
@@ -107,23 +107,18 @@ test "any overdriven tone keeps its sign on any guarantee" (hertz: Pitch, level:
   for bits in lowest_guarantee()..=15 { expect cracks(hertz, level, bits) == [] }
 }
 
-// At 1 bit the upper bands get next to nothing, which blurs an edge. A wrap would show between
-// them.
-test "a square wave at full scale keeps its sign below 4 bits, but for blurred edges at 1 bit" {
-  (bits, blur) = each((1, 3), (2, 0), (3, 0))
+test "a square wave at full scale keeps its sign at 3 bits" {
   half = each(7, 16, 35, 50, 333)
   square = List.filled_by(32 * 40, at => if at / half % 2 == 0 { 32_767 } else { -32_768 })
-  heard = hear(0, send_alone(sounds.in_blocks(square), bits))
+  heard = hear(0, send_alone(sounds.in_blocks(square), 3))
   expect heard.has(32_767) and heard.has(-32_768)
-  for at, sample in heard[24..] {
-    if blur <= at % half < half - blur { expect sample.sign() == square[at].sign() }
-  }
+  for at, sample in heard[24..] { expect sample.sign() == square[at].sign() }
 }
 
 // Coarse codes can change a sample's sign too. So to tell them from a wrap, this looks at what the
 // codes add up to in numbers that have no limit.
 test "at any bits, a sum that passes a rail is heard as that rail" {
-  packets = send_alone(sounds.blocks(each(Sound.square, :rails), 40), each(1..16))
+  packets = send_alone(sounds.blocks(each(Sound.square, :rails), 40), each(3..16))
   var model = plain.Listener { feed: 0 }
   for packet in packets { expect model.offer(packet) == :played }
   sums = plain.merge_unclipped(model.bands)
@@ -131,14 +126,22 @@ test "at any bits, a sum that passes a rail is heard as that rail" {
   expect hear(0, packets) == sums.map(sum => sum.clamp(-32_768, 32_767))
 }
 
+test "packets of 1 or 2 bits a sample, as an older sender makes, are still played" {
+  bits = each(1, 2)
+  sound = sounds.joined(sounds.blocks(each(Sound.all), 40))
+  (packets, expected) = plain.send(12 + 4 * bits, [bits], [sound], (_, _) => true)
+  var receiver = Receiver(0)
+  expect sounds.joined(packets.map(packet => receiver.decode(packet))) == expected[0]
+}
+
 test "silence after any sound is exactly silent, even on the fewest bits" {
   blocks = sounds.blocks(each(Sound.all), 10) + sounds.blocks(:silence, 90)
-  expect peak(hear(0, send_alone(blocks, each(1, 2, 4)))[32 * 80..]) == 0
+  expect peak(hear(0, send_alone(blocks, each(3, 4)))[32 * 80..]) == 0
 }
 
 test "a muted feed falls silent, and comes back with the same delay" {
   blocks = sounds.blocks(:chord, 100)
-  var sender = Sender(72, [1]), packet = List.filled(72, u8(0)), packets = List<List<u8>>()
+  var sender = Sender(72, [3]), packet = List.filled(72, u8(0)), packets = List<List<u8>>()
   for number, block in blocks {
     sender.set_active(0, not (10 <= number < 60))
     sender.encode([block], edit packet)
@@ -170,16 +173,16 @@ test "the thump after a loss is under three times the sound's peak" {
 test "a tone near 3 kHz thumps no louder than the others" {
   hertz = each(2990.0, 2998.0, 3004.0, 3114.0)
   tone = List.filled_by(32 * 300, at => sounds.sine(hertz, 3000.0, at))
-  var packets = send_alone(sounds.in_blocks(tone), each(1, 2, 5, 15))
+  var packets = send_alone(sounds.in_blocks(tone), each(3, 5, 15))
   for n in 5..300 by each(2, 17) { packets[n] = [] }
   expect peak(hear(0, packets)) < 3 * 3000
 }
 
 // These tones' differences are just over a power of two, where a step is at its coarsest.
-test "a tone near 9 kHz at 1 bit thumps no louder than the others" {
+test "a tone near 9 kHz at 3 bits thumps no louder than the others" {
   (hertz, level) = each((9071.0, 4437), (9061.0, 2219), (9069.0, 554))
   tone = List.filled_by(32 * 100, at => sounds.sine(hertz, F64(level), at))
-  var packets = send_alone(sounds.in_blocks(tone), 1)
+  var packets = send_alone(sounds.in_blocks(tone), 3)
   for n in each(0, 1)..100 by 2 { packets[n] = [] }
   expect peak(hear(0, packets)) < 3 * level
 }

@@ -2,7 +2,7 @@ import earpiece { BadLink, Sender }
 import ./plain
 import ./sounds { Sound }
 
-type Bits = Int where 1 <= it <= 15
+type Bits = Int where 3 <= it <= 15
 type Feeds = List<(Sound, Bits)> where 1 <= it.size <= 4
 
 fn smallest_packet(bits: [Int]) -> Size { 7 + 5 * bits.size + 4 * bits.sum() }
@@ -51,13 +51,15 @@ test "every packet fits, and every active feed has its bits" (
 test "a link that couldn't keep its promises is refused" {
   expect Sender(48, [4, 4]) fails :packet_too_small(49)
   expect Sender(49, [4, 4]) succeeds
+  expect Sender(23, [3]) fails :packet_too_small(24)
+  expect Sender(24, [3]) succeeds
   expect Sender(0, []) fails :packet_too_small(7)
-  expect Sender(500, [4, each(0, 16, -1, Int.max_value())]) fails :bad_guarantee(1)
-  expect Sender(9000, List.filled(256, 1)) fails :too_many_feeds
+  expect Sender(500, [4, each(0, 1, 2, 16, -1, Int.max_value())]) fails :bad_guarantee(1)
+  expect Sender(9000, List.filled(256, 3)) fails :too_many_feeds
 }
 
 expect "{BadLink.packet_too_small(49)}" == "these guarantees need a packet of at least 49 bytes"
-expect "{BadLink.bad_guarantee(1)}" == "feed 1's guarantee has to be from 1 to 15 bits a sample"
+expect "{BadLink.bad_guarantee(1)}" == "feed 1's guarantee has to be from 3 to 15 bits a sample"
 
 // The sum of a mix, and its sample.
 test earpiece.clip {

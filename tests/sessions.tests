@@ -42,7 +42,7 @@ fn Twins.restart(edit self) {
 
 fn Twins.expect_same_sound(self) { expect sounds.joined(@heard) == @model.heard() }
 
-type Bits = Int where 1 <= it <= 15
+type Bits = Int where 3 <= it <= 15
 
 // Returns a real sender's packets, once they've been compared with the plain version's.
 fn send(
@@ -102,7 +102,7 @@ test "long and wide sessions match the plain version, through mutes, losses and 
   set_time_limit(120s)
   (feed_count, turns) = each((2, 400), (9, 60), (40, 12))
   var rng = random.new(feed_count)
-  feeds = List.filled_by(feed_count, feed => (Sound.all[(feed + 3) % 9], Bits(rng.between(1, 8))))
+  feeds = List.filled_by(feed_count, feed => (Sound.all[(feed + 3) % 9], Bits(rng.between(3, 8))))
   packets = send(feeds, 2 * feed_count, turns, (turn, feed) => (turn + 7 * feed) % 50 < 35)
   for feed in 0..feed_count {
     var twins = Twins(feed)
@@ -119,7 +119,7 @@ test "long and wide sessions match the plain version, through mutes, losses and 
 
 test "the most feeds that a link can have match the plain version" {
   set_time_limit(120s)
-  feeds = List.filled_by(255, feed => (Sound.all[feed % 9], Bits(1)))
+  feeds = List.filled_by(255, feed => (Sound.all[feed % 9], Bits(3)))
   packets = send(feeds, 20, 4, (turn, feed) => (turn + feed) % 40 != 0)
   for feed in [0, 39, 127, 128, 254] {
     var twins = Twins(feed)
