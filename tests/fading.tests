@@ -3,12 +3,16 @@ import earpiece { Block, Receiver, Sender }
 import ./plain
 import ./sounds
 
+type PacketNumber = Int where 0 <= it < 60
+
+// A packet, and whether the first feed is set to be active just before it.
+type Switch = (PacketNumber, Bool)
+
 // What one feed's singer heard, and the bits that each packet gave it.
 data Take { heard: List<Int> = [], bits: List<Int> = [] }
 
-// Sends each feed at this many bits, with none to spare. A switch is a packet's number, and whether
-// the first feed is set to be active before it.
-fn perform(bits: Int, feeds: [List<Block>], switches: [(Int, Bool)]) -> List<Take> {
+// Sends each feed at this many bits, with none to spare.
+fn perform(bits: Int, feeds: [List<Block>], switches: [Switch]) -> List<Take> {
   size = 7 + (5 + 4 * bits) * feeds.size
   var sender = Sender(size, List.filled(feeds.size, bits)), packet = List.filled(size, u8(0))
   var receivers = List.filled_by(feeds.size, feed => Receiver(feed))
@@ -31,7 +35,7 @@ fn perform(bits: Int, feeds: [List<Block>], switches: [(Int, Bool)]) -> List<Tak
   takes
 }
 
-fn alone(bits: Int, samples: [Int], switches: [(Int, Bool)]) -> Take {
+fn alone(bits: Int, samples: [Int], switches: [Switch]) -> Take {
   perform(bits, [sounds.in_blocks(samples)], switches)[0]
 }
 
@@ -47,4 +51,19 @@ test "muting a clipped tone doesn't make it louder" {
 test "a tone doesn't jump when it's muted or brought back" {
   heard = alone(6, tone(440.0, 8000.0), [(10, false), (40, true)]).heard
   for at in 64..heard.size { expect (heard[at] - heard[at - 1]).abs() <= 500 }
+}
+
+type Pitch = Int where 20 <= it < 24_000
+
+// Sound this soft is coded exactly, so all that changes it is the fade.
+test "no switches make a tone louder, later or suddenly different" (
+  hertz: Pitch,
+  switches: List<Switch>,
+) {
+  sent = tone(F64(hertz), 768.0)
+  heard = copy alone(15, sent, switches).heard[24..]
+  for at in 1..heard.size {
+    expect min(sent[at], 0) <= heard[at] <= max(sent[at], 0)
+    expect (heard[at] - heard[at - 1]).abs() <= (sent[at] - sent[at - 1]).abs() + 768 / 256
+  }
 }

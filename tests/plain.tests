@@ -173,6 +173,25 @@ pub fn packet(size: Size, number: Int, parts: [Part]) -> List<u8> {
 
 pub fn with_checksum(bytes: [u8]) -> List<u8> { concat([bytes, crc.crc32c(0, bytes).le_bytes()]) }
 
+// A feed's level at each sample, given whether it's active in each packet.
+fn levels(active: [Bool]) -> List<Int> {
+  var level = if active.first() == true { 256 } else { 0 }, all = List<Int>()
+  for sample in 0..32 * active.size {
+    if active[sample / 32] and level < 256 { level += 1 }
+    if not active[sample / 32] and level > 0 { level -= 1 }
+    all.push(level)
+  }
+
+  all
+}
+
+// Which packets give a feed bits: those in which it's active or fading, and one more after a fade.
+pub fn packets_with_bits(active: [Bool]) -> List<Bool> {
+  all = levels(active)
+  fading = List.filled_by(active.size, n => n > 0 and all[32 * n] < all[32 * n - 1])
+  List.filled_by(active.size, n => active[n] or fading[n] or (n > 0 and fading[n - 1]))
+}
+
 // Sends whole recordings of 32 samples for each packet. `is_active` is given a packet's number and
 // a feed. It returns the packets, and what each feed's listener hears if none is lost.
 pub fn send(
@@ -181,10 +200,12 @@ pub fn send(
   feeds: [List<Int>],
   is_active: fn(Int, Int) -> Bool,
 ) -> (List<List<u8>>, List<List<Int>>) {
-  var bands = List<List<Int>>()
+  var bands = List<List<Int>>(), has_bits = List<List<Bool>>()
   for feed, samples in feeds {
-    sent = List.filled_by(samples.size, i => if is_active(i / 32, feed) { samples[i] } else { 0 })
-    bands.append(split(sent))
+    active = List.filled_by(samples.size / 32, number => is_active(number, feed))
+    level = levels(active)
+    bands.append(split(List.filled_by(samples.size, i => samples[i] * level[i] / 256)))
+    has_bits.push(packets_with_bits(active))
   }
 
   var coders = List.filled_by(bands.size, band => Band { index: band % 4 })
@@ -201,8 +222,8 @@ pub fn send(
     }
 
     guarantees = guaranteed_bits.map(bits => 4 * bits)
-    active = List.filled_by(feeds.size, feed => is_active(number, feed))
-    given = widths(needs, guarantees, active, size - 7 - 5 * feeds.size)
+    sharing = has_bits.map(by_packet => by_packet[number])
+    given = widths(needs, guarantees, sharing, size - 7 - 5 * feeds.size)
     var parts = feeds.map(_ => Part { widths: [], octaves: [], modes: [], codes: [] })
     for band, block in blocks {
       var octave = 0

@@ -5,6 +5,9 @@ import ./sounds { Sound }
 type Bits = Int where 3 <= it <= 15
 type Feeds = List<(Sound, Bits)> where 1 <= it.size <= 4
 
+// The packets before the next switch, which may be too few for a fade, or more than enough.
+type Hold = Int where 1 <= it <= 12
+
 fn smallest_packet(bits: [Int]) -> Size { 7 + 5 * bits.size + 4 * bits.sum() }
 
 test "packets match the plain version" (feeds: Feeds, spare: u8, seed: u8) {
@@ -20,31 +23,39 @@ test "packets match the plain version" (feeds: Feeds, spare: u8, seed: u8) {
   }
 }
 
-test "every packet fits, and every active feed has its bits" (
+test "every packet fits, and every feed has its bits until it has faded out" (
   feeds: Feeds,
   spare: u8,
-  switches: List<u8>,
+  switches: List<(u8, Hold)>,
 ) {
+  var now = List.filled(feeds.size, true), turns = List<List<Bool>>()
+  for (switch, hold) in switches {
+    switched = Int(switch) % feeds.size
+    now[switched] = not now[switched]
+    turns.grow_by(hold, now)
+  }
+
+  has_bits =
+    List.filled_by(feeds.size, feed => plain.packets_with_bits(turns.map(active => active[feed])))
   bits = feeds.map(((_, bits)) => Int(bits))
   size = smallest_packet(bits) + spare
-  recordings = feeds.map(((sound, _)) => sounds.blocks(sound, switches.size))
+  recordings = feeds.map(((sound, _)) => sounds.blocks(sound, turns.size))
   var sender = Sender(size, bits), packet = List.filled(size, u8(0xff))
-  for number, switch in switches {
-    switched = Int(switch) % feeds.size
-    sender.set_active(switched, not sender.is_active(switched))
+  for number, active in turns {
+    for feed in 0..feeds.size { sender.set_active(feed, active[feed]) }
     sender.encode(recordings.map(blocks => blocks[number]), edit packet)
 
-    var total = 0, active = 0
+    var total = 0, sharing = 0
     for feed in 0..feeds.size {
       sent = plain.bits_in(packet, feed)
       expect sent == sender.bits_sent(feed) and sender.bits_guaranteed(feed) == 32 * bits[feed]
-      expect if sender.is_active(feed) { sent >= 32 * bits[feed] } else { sent == 0 }
+      expect if has_bits[feed][number] { sent >= 32 * bits[feed] } else { sent == 0 }
       total += sent
-      active += Int(sender.is_active(feed))
+      sharing += Int(has_bits[feed][number])
     }
 
-    // No bit is wasted that an active feed could use.
-    expect total == min(8 * (size - 7 - 5 * feeds.size), 32 * 15 * active)
+    // No bit is wasted that one of those feeds could use.
+    expect total == min(8 * (size - 7 - 5 * feeds.size), 32 * 15 * sharing)
   }
 }
 
