@@ -12,18 +12,18 @@
   first note never waits for bits.
 - **Are 16-bit samples enough?** The spec gives no sample size or rate. Samples are 16-bit, and the
   coder is tuned for 48 kHz.
-- **Should there be a limit on the click of a loss or a mute?** The spec gives none, so there's only
-  full scale, and either can be several times the sound's peak. Fading a feed out would spare a
-  mute its click, but would hold on to its bits for a few more packets.
 
 ## Rules that must always hold
 1. Every singer hears their mix the same exact number of samples late, and that never changes.
+   It's the same before, during and after a fade.
 2. Every packet is exactly the size that was chosen for the link, and every feed fits inside it.
-3. No active feed gets less than its guaranteed bits, however loud the others are.
+3. A feed has its guaranteed bits while it's active and until it has faded out, however loud the
+   others are.
 4. Sound that's too loud is clipped. It never wraps around into a crack in someone's ear.
 5. A lost packet heals by itself, and the mix is soon as if nothing had been lost.
 6. Nothing is allocated while sound is running.
 7. No sound and no packet, however damaged, crashes either end.
+8. A mute or an unmute fades, and never makes what's coded louder than what was put in.
 
 ## Other rules
 - A guarantee counts only the bits of a feed's samples. Its 5 bytes of setup are extra, and are sent
@@ -34,7 +34,13 @@
 - A band's need rises at once, and falls by about 1.5 dB in each packet.
 - Each packet gives every band its first step, which then adjusts itself from sample to sample. It
   can grow in a band of 3 bits or more, and shrink in one of 2 or 3. At 1 bit it stays as it is.
-- Muting takes effect in the next packet, with no fade, and clicks as a loss does.
+- Each feed has a level from 0 to 256. Before each sample, it moves one towards 256 if the feed is
+  active, and one towards 0 if it's muted. What's coded is the sample times the level, divided by 256
+  and rounded towards zero. Setting a feed to what it already is changes nothing.
+- In a sender's first packet, an active feed starts at 256. A muted one starts at 0, and has no bits.
+- A muted feed keeps its guarantee, and shares in the spare bits, in each packet of its fade and in
+  one more. A feed that's brought back has its guarantee in the very next packet.
+- The click of a lost packet has no limit but full scale. README.md says how loud it has been.
 - A receiver is silent before its first packet, and dies away to silence when packets stop.
 - Packet numbers wrap after 65,536, so one that's half of that or more ahead counts as late. One
   that's more than half of it late counts as early, and one that's all of it late (44 s) is played.

@@ -36,7 +36,10 @@ fn main() {
   bit. Anything beyond that goes where it's needed. At 48 kHz there are 1,500 packets a second, so
   96 bytes make 1.15 Mbit/s. A link has up to 255 feeds, with guarantees from 3 to 15 bits. A stereo
   mix is two feeds.
-- **Muting.** `sender.set_active(feed, false)` silences a feed and lends its bits to the others.
+- **Muting.** `sender.set_active(feed, false)` fades a feed out, and `true` fades it back in. A
+  whole fade takes eight packets (5.3 ms), and a change of mind turns it round where it is. A muted
+  feed keeps its bits for its fade and one packet more, and then lends them to the others.
+  `is_active` gives what was last set, at once.
 - **Turns.** The first packet that a receiver plays fixes the turn of every later one. It refuses a
   packet that's `:late` or `:early`, and you can offer one that's a few turns early again in its
   turn. To ride out jitter, hold the first packet back for a turn or two. Both ends need the same

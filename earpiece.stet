@@ -12,6 +12,7 @@ part ends
 
 import ./codec/budget { Share }
 import ./codec/differences { Predictor, Survey }
+import ./codec/fades { Fader }
 import ./codec/filters { Bands, Merger, Splitter }
 import ./codec/packets
 
@@ -68,6 +69,7 @@ pub unique type Sender {
 
 // The bands and the survey are of the block that's being sent.
 internal data Feed {
+  fader: Fader = Fader(),
   splitter: Splitter = Splitter(),
   predictor: Predictor = Predictor(),
   bands: Bands = [[0; 4]; 8],
@@ -96,9 +98,7 @@ pub fn Sender.new(packet_size: Size, guaranteed_bits: [Int]) -> Sender fails Bad
   var shares = List<Share>()
   for feed, bits in guaranteed_bits {
     invariant shares.size == feed and every i in 0..feed {
-      3 <= guaranteed_bits[i] <= 15
-        and shares[i].is_active
-        and shares[i].guarantee == 4 * guaranteed_bits[i]
+      3 <= guaranteed_bits[i] <= 15 and shares[i].guarantee == 4 * guaranteed_bits[i]
     }
 
     if not (min_bits <= bits <= max_bits) { fail :bad_guarantee(feed) }
@@ -115,10 +115,11 @@ pub fn Sender.feed_count(self) -> Size { @feeds.size }
 pub fn Sender.is_active(self, feed: Size) -> Bool {
   require feed < @feed_count()
 
-  @shares[feed].is_active
+  @feeds[feed].fader.is_active
 }
 
-// Mutes a feed or brings it back. A muted feed is sent as silence, and lends out all of its bits.
+// Mutes a feed or brings it back, by a fade of up to eight packets. A muted feed keeps its bits for
+// its fade and one packet more, and then lends them all out.
 pub fn Sender.set_active(edit self, feed: Size, is_active: Bool) {
   require feed < @feed_count()
   claim never allocates
@@ -129,12 +130,14 @@ pub fn Sender.set_active(edit self, feed: Size, is_active: Bool) {
   }
 
   // It takes no turn, so the delay is the same when the feed comes back.
-  claim @number == old @number and @feeds == old @feeds
+  claim @number == old @number
+  claim every i in 0..@feed_count() { @feeds[i].is_switched_from(old @feeds[i]) }
+  claim if is_active == (old self).is_active(feed) { identical(self, old self) }
 
-  @shares[feed].is_active = is_active
+  @feeds[feed].fader.is_active = is_active
 }
 
-// The fewest bits that the feed's samples get in a packet while it's active, all together.
+// The fewest bits that the feed's samples get in a packet until it has faded out, all together.
 pub fn Sender.bits_guaranteed(self, feed: Size) -> Int {
   require feed < @feed_count()
 
@@ -164,10 +167,11 @@ pub simd fn Sender.encode(edit self, blocks: [Block], edit packet: [u8]) {
   claim @has_terms_of(old self)
   claim every feed in 0..@feed_count() { @is_active(feed) == (old self).is_active(feed) }
 
-  // The packet itself gives each active feed its guarantee, and has room for all that it gives.
+  // The packet itself gives each feed its guarantee until it has faded out, and has room for all
+  // that it gives.
   claim every feed in 0..@feed_count() { 8 * packets.bytes_given(packet, feed) == @bits_sent(feed) }
   claim every feed in 0..@feed_count() {
-    if @is_active(feed) {
+    if @is_active(feed) or not (old self).has_faded_out(feed) {
       @bits_sent(feed) >= @bits_guaranteed(feed)
     } else {
       @bits_sent(feed) == 0
@@ -186,14 +190,12 @@ pub simd fn Sender.encode(edit self, blocks: [Block], edit packet: [u8]) {
 
   for index, edit feed in @feeds {
     invariant every i in 0..index {
-      @feeds[i].did_take(
-        old @feeds[i],
-        if @shares[i].is_active { blocks[i] } else { [0; block_size] },
-      )
+      @feeds[i].did_take(old @feeds[i], blocks[i])
+        and @shares[i].is_sharing == not (old @feeds[i]).fader.has_faded_out()
     }
 
-    feed.bands =
-      feed.splitter.split(if @shares[index].is_active { blocks[index] } else { [0; block_size] })
+    @shares[index].is_sharing = not feed.fader.has_faded_out()
+    feed.bands = feed.splitter.split(feed.fader.fade(blocks[index]))
     feed.survey = feed.predictor.survey(feed.bands)
     @shares[index].listen(feed.survey.peaks)
   }

@@ -1,8 +1,14 @@
 // What each end of a link does to the sound, in the words of the claims. None of this runs.
 part of earpiece
 
-// Whether the packet holds a feed's block, or silence if it's muted, split and coded from where
-// `last` left off.
+// Whether a feed has been muted for long enough that the next packet gives it no bits.
+pub spec fn Sender.has_faded_out(self, feed: Size) -> Bool {
+  require feed < @feed_count()
+
+  @feeds[feed].fader.has_faded_out()
+}
+
+// Whether the packet holds a feed's block, faded, split and coded from where `last` left off.
 internal spec fn Sender.did_send(
   self,
   last: Sender,
@@ -14,16 +20,25 @@ internal spec fn Sender.did_send(
 
   (now, before) = (@feeds[feed], last.feeds[feed])
   (setup, codes) = (packets.setup_in(packet, feed), packets.codes_in(packet, feed))
-  now.splitter.did_split(before.splitter, if @is_active(feed) { block } else { [0; 32] }, now.bands)
+  now.fader.follows(before.fader)
+    and now.splitter.did_split(before.splitter, before.fader.faded(block), now.bands)
     and setup == before.predictor.survey(now.bands).setup(setup.widths)
     and now.predictor.did_encode(before.predictor, setup, now.bands, codes)
+}
+
+// Whether nothing has changed since `last`, except perhaps whether the feed is active.
+spec fn Feed.is_switched_from(self, last: Feed) -> Bool {
+  var switched = last
+  switched.fader.is_active = @fader.is_active
+  self == switched
 }
 
 // The first half of sending, which comes before the bits are shared.
 spec fn Feed.did_take(self, last: Feed, block: Block) -> Bool {
   opaque
 
-  @splitter.did_split(last.splitter, block, @bands)
+  @fader.follows(last.fader)
+    and @splitter.did_split(last.splitter, last.fader.faded(block), @bands)
     and @survey == last.predictor.survey(@bands)
     and @predictor == last.predictor
 }

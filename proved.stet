@@ -75,9 +75,10 @@ pub fn play_all_that_arrives(
   }
 }
 
-// What `decode` gives out is what `encode` was given 24 samples earlier, whatever has happened
-// since the link was made. The coding loses detail, so this says how much that can hide: if the
-// last three turns' bands were decoded to within `error`, each sample is within 16 times that.
+// What `decode` gives out is what `encode` was given 24 samples earlier, at the level that it had
+// then, whatever has happened since the link was made. The coding loses detail, so this says how
+// much that can hide: if the last three turns' bands were decoded to within `error`, each sample is
+// within 16 times that.
 pub fn keeps_its_delay(
   guaranteed_bits: [Int],
   edit receiver: Receiver,
@@ -112,7 +113,7 @@ pub fn keeps_its_delay(
         sender.encode(blocks, edit packet)
         heard = if event is :arrives(_) { receiver.decode(packet) } else { receiver.conceal() }
 
-        spec sent = if sender.is_active(feed) { blocks[feed] } else { [i16(0); 32] }
+        spec sent = last.fader.faded(blocks[feed])
         spec now = sender.state_of(feed)
         spec decoded = last_receiver.bands_in(packet)
         spec is_near = event is :arrives(_) and filters.are_near(decoded, now.bands, error)
@@ -174,6 +175,7 @@ pub fn soft_sound_is_exact(
     spec state = sender.state_of(feed)
 
     invariant sender.is_active(feed) and sender.bits_guaranteed(feed) == 32 * 15
+    invariant state.fader.level() == 256
     invariant every t in 0..32 { state.splitter.input(t) == earlier[t] }
     invariant state.splitter.is_soft() and state.predictor.is_soft()
     invariant receiver.coder() == state.predictor
@@ -189,6 +191,7 @@ pub fn soft_sound_is_exact(
     spec now = sender.state_of(feed)
     spec merged = ideal.merged(now.bands)
     proof {
+      prove last.fader.faded(blocks[feed]) == blocks[feed]
       filters.split_stays_soft(last.splitter, now.splitter, blocks[feed], now.bands)
       differences.soft_block_is_exact(
         last.predictor,
@@ -263,7 +266,7 @@ pub fn play_on_both(first: Receiver, second: Receiver, arrived: [List<u8>]) -> (
 }
 
 // Nothing is left ringing in a singer's ear. Whatever a receiver has played, its sound is within 16
-// of silence from the 14th turn in a row that's lost or muted. This returns its last block.
+// of silence from the 14th turn in a row that's lost or has no bits. This returns its last block.
 pub fn fall_silent(
   edit sender: Sender,
   edit receiver: Receiver,
@@ -271,10 +274,8 @@ pub fn fall_silent(
   turns: [(List<Block>, Bool)],
 ) -> Block fails Refusal {
   require receiver.feed < sender.feed_count(), packet.size == sender.packet_size
-  require every (blocks, is_lost) in turns {
-    blocks.size == sender.feed_count() and (is_lost or not sender.is_active(receiver.feed))
-  }
-
+  require every (blocks, _) in turns { blocks.size == sender.feed_count() }
+  proved require every (_, is_lost) in turns { is_lost or sender.has_faded_out(receiver.feed) }
   proved require receiver.due is none or receiver.due == sender.next_number()
   claim succeeds
   claim if succeeds and turns.size >= 14 {
@@ -284,6 +285,7 @@ pub fn fall_silent(
   var heard = [i16(0); 32]
   for taken, (blocks, is_lost) in turns {
     invariant receiver.due is none or receiver.due == sender.next_number()
+    invariant if (old sender).has_faded_out(receiver.feed) { sender.has_faded_out(receiver.feed) }
 
     // Each turn brings it closer to a receiver that has only ever been silent.
     invariant receiver.has_faded(taken)

@@ -1,7 +1,7 @@
 // Shares a packet's bytes among feeds and bands.
 //
 // Each byte goes to the band that needs it most, which is the one whose noise would be loudest.
-// That's first done inside each active feed until it has its guarantee, and then among all of them
+// That's first done inside each sharing feed until it has its guarantee, and then among all of them
 // with what's left. The code doesn't go a byte at a time, but searches for the level of noise that
 // the bytes can bring every band down to.
 
@@ -22,10 +22,10 @@ type Level = i32 where -129 <= it <= 127
 // Noise in the lower bands comes out of the merge louder, and is easier to hear.
 const weights: [Need; band_count] = [7, 4, 0, 0]
 
-// One feed's part of the budget.
+// One feed's part of the budget. A feed is sharing unless it has faded out.
 pub type Share {
   pub readonly guarantee: FeedBytes,
-  pub is_active: Bool = true,
+  pub is_sharing: Bool = true,
   needs: [Need; band_count] = [0; band_count],
   pub readonly widths: Widths = [0; band_count],
 }
@@ -49,17 +49,17 @@ inline fn quarter_bits(peak: Peak) -> i32 {
   i32(4 * highest) + (((peak * 4) >> highest) & 3)
 }
 
-// Whether the feed has its guarantee, or nothing at all if it's muted.
+// Whether the feed has its guarantee, or nothing at all if it isn't sharing.
 pub spec fn Share.is_served(self) -> Bool {
-  if @is_active { @bytes() >= @guarantee } else { @bytes() == 0 }
+  if @is_sharing { @bytes() >= @guarantee } else { @bytes() == 0 }
 }
 
 // Whether two shares differ in nothing but their widths.
 spec fn Share.is_like(self, other: Share) -> Bool {
-  @guarantee == other.guarantee and @is_active == other.is_active and @needs == other.needs
+  @guarantee == other.guarantee and @is_sharing == other.is_sharing and @needs == other.needs
 }
 
-spec fn Share.is_full(self) -> Bool { not @is_active or @bytes() == max_bytes }
+spec fn Share.is_full(self) -> Bool { not @is_sharing or @bytes() == max_bytes }
 
 spec fn Share.noise(self, k: Int) -> Int {
   require 0 <= k < band_count
@@ -69,7 +69,7 @@ spec fn Share.noise(self, k: Int) -> Int {
 
 // Whether no band that could take another byte is noisier than a level.
 spec fn Share.is_down_to(self, level: Int) -> Bool {
-  not @is_active or every k in 0..band_count { @widths[k] == max_width or @noise(k) <= level }
+  not @is_sharing or every k in 0..band_count { @widths[k] == max_width or @noise(k) <= level }
 }
 
 // Whether some band here needs its last byte as much as any of the other feed's bands would.
@@ -83,7 +83,7 @@ pub simd fn divide(edit shares: [Share], bytes: Size) {
   claim every i in 0..shares.size { shares[i].is_like(old shares[i]) and shares[i].is_served() }
   claim shares.sum(share => share.bytes()) <= bytes
 
-  // No byte is left over that an active feed could use.
+  // No byte is left over that a sharing feed could use.
   claim shares.sum(share => share.bytes()) == bytes or every share in shares { share.is_full() }
 
   // No feed gets spare bytes ahead of one that needs them more.
@@ -157,7 +157,7 @@ inline fn pour(edit shares: [Share], bytes: Size) {
 }
 
 spec fn Share.grew_from(self, before: Share) -> Bool {
-  @is_like(before) and @bytes() >= before.bytes() and (@is_active or @bytes() == before.bytes())
+  @is_like(before) and @bytes() >= before.bytes() and (@is_sharing or @bytes() == before.bytes())
 }
 
 // Whether each band that has grown would be at or above a level of noise without its last byte.
@@ -212,6 +212,6 @@ inline fn Share.bytes_at(self, level: Level) -> i32 {
 inline fn Share.width_at(self, k: Int, level: Level) -> i32 {
   require 0 <= k < band_count
 
-  widest: i32 = if @is_active { max_width } else { 0 }
+  widest: i32 = if @is_sharing { max_width } else { 0 }
   max(@widths[k], min((@needs[k] - level + 3) >> 2, widest))
 }

@@ -9,7 +9,7 @@ test "dividing matches handing out a byte at a time" (start: FewShares, spare: u
   needs = shares.flat_map(share => share.needs.map(need => Int(need)))
   divide(edit shares, bytes)
   expect shares.flat_map(share => share.widths.map(width => Int(width)))
-    == plain.widths(needs, guarantees, shares.map(share => share.is_active), bytes)
+    == plain.widths(needs, guarantees, shares.map(share => share.is_sharing), bytes)
 }
 
 test "needs match the plain version" (start: Share, peaks: [Peak; 4]) {
@@ -32,9 +32,9 @@ test "a silent feed keeps its guarantee beside the loudest ones" {
   expect shares.map(share => share.bytes()) == [44, 12, 44]
 }
 
-test "a muted feed's bytes go to the others" {
+test "the bytes of a feed that isn't sharing go to the others" {
   var shares = [sharing(16, 1000), sharing(16, 1000)]
-  shares[0].is_active = false
+  shares[0].is_sharing = false
   divide(edit shares, 40)
   expect shares.map(share => share.bytes()) == [0, 40]
 }

@@ -123,15 +123,15 @@ pub fn next_need(need: Int, peak: Int, band: Int) -> Int {
 }
 
 // Hands out bytes one at a time. The needs and the widths have four numbers for each feed.
-pub fn widths(needs: [Int], guarantees: [Int], active: [Bool], bytes: Int) -> List<Int> {
+pub fn widths(needs: [Int], guarantees: [Int], sharing: [Bool], bytes: Int) -> List<Int> {
   var given = List.filled(needs.size, 0)
   for feed, guarantee in guarantees {
-    if active[feed] {
+    if sharing[feed] {
       for _ in 0..guarantee { widen(edit given, needs, band => band / 4 == feed) }
     }
   }
 
-  for _ in 0..bytes - given.sum() { widen(edit given, needs, band => active[band / 4]) }
+  for _ in 0..bytes - given.sum() { widen(edit given, needs, band => sharing[band / 4]) }
   given
 }
 

@@ -150,7 +150,8 @@ test "a muted feed falls silent, and comes back with the same delay" {
 
   heard = hear(0, packets)
   expect peak(heard[32 * 40..32 * 60]) == 0
-  expect heard[32 * 62..] == sounds.delayed(sounds.joined(blocks), 24)[32 * 62..]
+  faded_in = 32 * 60 + 255 + 24
+  expect heard[faded_in..] == sounds.delayed(sounds.joined(blocks), 24)[faded_in..]
 }
 
 test "lost packets heal within 10 ms" (sound: Sound, bits: Bits, lost: [Bool; 20], seed: u8) {
