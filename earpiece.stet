@@ -93,6 +93,10 @@ pub fn Sender.new(packet_size: Size, guaranteed_bits: [Int]) -> Sender fails Bad
     }
   }
 
+  claim if succeeds {
+    every feed in result.feeds { feed == Feed {} }
+  }
+
   if guaranteed_bits.size > max_feeds { fail :too_many_feeds }
 
   var shares = List<Share>()

@@ -75,6 +75,69 @@ pub fn play_all_that_arrives(
   }
 }
 
+// However a feed is switched, its level moves by one in each sample, what's coded is never louder
+// than what was put in, and it has its guarantee until a packet after it has faded out. The level
+// here is worked out from the calls alone, so this doesn't take the sender's word for it.
+pub fn fades_and_keeps_its_bits(
+  guaranteed_bits: [Int],
+  feed: Size,
+  edit packet: [u8],
+  events: [Event],
+) -> ProofOnly<Bool> fails BadLink {
+  require feed < guaranteed_bits.size
+  require every event in events { event.suits(guaranteed_bits.size) }
+  claim if succeeds { result }
+
+  var sender = Sender(packet.size, guaranteed_bits)
+  spec var is_active = true
+  spec var has_started = false
+  spec var level = 256
+  spec var was_fading = false
+  spec var is_kept = true
+  for event in events {
+    invariant is_kept and sender.bits_guaranteed(feed) == 32 * guaranteed_bits[feed]
+    invariant sender.is_active(feed) == is_active
+    invariant sender.state_of(feed).fader.is_at(level, has_started, was_fading)
+
+    match event {
+      :arrives(blocks) | :lost(blocks) => {
+        sender.encode(blocks, edit packet)
+
+        spec step = if is_active { 1 } else { -1 }
+        spec is_fading = not is_active and level > 0
+        spec bits = 8 * packets.bytes_given(packet, feed)
+        spec is_kept = is_kept
+          and is_faded(sender.state_of(feed).splitter, blocks[feed], level, step)
+          and if is_active or is_fading or was_fading {
+            bits >= 32 * guaranteed_bits[feed]
+          } else {
+            bits == 0
+          }
+
+        spec level = (level + 32 * step).clamp(0, 256)
+        spec was_fading = is_fading
+        spec has_started = true
+      }
+      :set_active(other, is_on) => {
+        sender.set_active(other, is_on)
+        spec is_active = if other == feed { is_on } else { is_active }
+        spec level = if has_started { level } else if is_active { 256 } else { 0 }
+      }
+      :restart => {}
+    }
+  }
+
+  proof_only(is_kept)
+}
+
+// Whether the filters were last given the block at a level that took a step before each sample.
+spec fn is_faded(splitter: Splitter, block: Block, level: Int, step: Int) -> Bool {
+  every t in 0..32 {
+    splitter.input(t) == block[t] * (level + (t + 1) * step).clamp(0, 256) / 256
+      and splitter.input(t).abs() <= Int(block[t]).abs()
+  }
+}
+
 // What `decode` gives out is what `encode` was given 24 samples earlier, at the level that it had
 // then, whatever has happened since the link was made. The coding loses detail, so this says how
 // much that can hide: if the last three turns' bands were decoded to within `error`, each sample is

@@ -70,6 +70,15 @@ pub spec fn Fader.follows(self, last: Fader) -> Bool {
     and end == last.level_after(32)
 }
 
+// What's true of a fader at this level, given whether it has had a block, and faded down in its
+// last.
+pub spec fn Fader.is_at(self, level: Int, has_started: Bool, was_fading: Bool) -> Bool {
+  @level() == level
+    and has_started == (@last_end is not none)
+    and (has_started or @last_start == 0)
+    and was_fading == (@last_start > level)
+}
+
 // What's coded for the next block.
 pub spec fn Fader.faded(self, block: Block) -> Block {
   opaque
