@@ -86,25 +86,15 @@ fn cracks(hertz: Int, level: Int, bits: Int) -> List<(Int, Int)> {
   found
 }
 
-// This asks the sender, so that the tests cover whatever it accepts.
-fn lowest_guarantee() -> Int {
-  for bits in 0..=15 {
-    _ = Sender(500, [bits]) catch _ { continue }
-    return bits
-  }
-
-  panic("no guarantee is accepted")
-}
-
 test "an overdriven tone at 14,300 Hz keeps its sign on the lowest guarantee" {
-  expect cracks(14_300, 90_000, lowest_guarantee()) == []
+  expect cracks(14_300, 90_000, earpiece.min_bits) == []
 }
 
 type Pitch = Int where 20 <= it < 24_000
 type Overload = Int where 32_768 <= it <= 1_000_000
 
 test "any overdriven tone keeps its sign on any guarantee" (hertz: Pitch, level: Overload) {
-  for bits in lowest_guarantee()..=15 { expect cracks(hertz, level, bits) == [] }
+  for bits in earpiece.min_bits..=15 { expect cracks(hertz, level, bits) == [] }
 }
 
 test "a square wave at full scale keeps its sign at 3 bits" {
