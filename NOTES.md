@@ -1,17 +1,10 @@
 # Notes
 
 ## Open questions
-- **What should a receiver do when packets stay out of turn,** as after the sender restarts, or if
-  the two ends don't share a sample clock? Following them would change the delay, which the spec
-  forbids. So it refuses them and fades to silence, until its host calls `restart`. The demo does
-  that when it's told of a new sender, or after a second of early packets, which shortens the delay.
-  It stays silent for as long as packets are late.
-- **Should a packet say which run of the sender made it?** It doesn't, so the host has to send that.
-  It would take a byte or two, and a new format.
-- **Is a feed active while it's silent?** Here it is, until its host mutes it, so that a singer's
-  first note never waits for bits.
-- **Are 16-bit samples enough?** The spec gives no sample size or rate. Samples are 16-bit, and the
-  coder is tuned for 48 kHz.
+- **Is 3 bits a high enough floor?** Nothing wraps there, and overdriven tones keep their sign. But
+  noise at the rails can still be heard with the wrong sign, which a singer would take for the crack
+  that rule 4 forbids. That hasn't been seen from 5 bits up, and README.md has the measurements. For
+  now, 3 and 4 bits are allowed.
 
 ## Rules that must always hold
 1. Every singer hears their mix the same exact number of samples late, and that never changes.
@@ -26,6 +19,8 @@
 8. A mute or an unmute fades, and never makes what's coded louder than what was put in.
 
 ## Other rules
+- Samples are 16-bit, and the coder is tuned for 48 kHz.
+- A silent feed is active until it's muted, so a singer's first note never waits for bits.
 - A guarantee counts only the bits of a feed's samples. Its 5 bytes of setup are extra, and are sent
   even while it's muted.
 - A sender refuses a guarantee below 3 bits, but a receiver plays packets that have fewer.
@@ -42,5 +37,9 @@
   one more. A feed that's brought back has its guarantee in the very next packet.
 - The click of a lost packet has no limit but full scale. README.md says how loud it has been.
 - A receiver is silent before its first packet, and dies away to silence when packets stop.
+- Packets that stay out of turn are refused until the host restarts the receiver. The demo does that
+  when it's told of a new sender, or after a second of early packets, which shortens the delay. It
+  stays silent for as long as packets are late.
+- A packet doesn't say which run of the sender made it. The host sends that.
 - Packet numbers wrap after 65,536, so one that's half of that or more ahead counts as late. One
   that's more than half of it late counts as early, and one that's all of it late (44 s) is played.
