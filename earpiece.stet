@@ -93,6 +93,7 @@ pub fn Sender.new(packet_size: Size, guaranteed_bits: [Int]) -> Sender fails Bad
     }
   }
 
+  // No feed has had a block yet, so its first one has no fade.
   claim if succeeds {
     every feed in result.feeds { feed == Feed {} }
   }
@@ -212,7 +213,6 @@ pub simd fn Sender.encode(edit self, blocks: [Block], edit packet: [u8]) {
   for index, edit feed in @feeds {
     // The codes take just the bytes that the budget gave out, which is why they fit.
     invariant at == packets.codes_start(@shares.size) + @shares[..index].sum(share => share.bytes())
-    invariant every i in 0..index { packets.bytes_given(packet, i) == @shares[i].bytes() }
     invariant packets.number_in(packet) == @number and packets.feeds_in(packet) == @shares.size
     invariant every i in 0..index {
       @feeds[i].did_code(surveyed[i], packets.setup_in(packet, i), packets.codes_in(packet, i))

@@ -240,8 +240,10 @@ pub fn soft_sound_is_exact(
     invariant sender.is_active(feed) and sender.bits_guaranteed(feed) == 32 * 15
     invariant state.fader.level() == 256
     invariant every t in 0..32 { state.splitter.input(t) == earlier[t] }
-    invariant state.splitter.is_soft() and state.predictor.is_soft()
     invariant receiver.coder() == state.predictor
+
+    // Soft sound keeps every difference small enough for a step of 1.
+    invariant state.splitter.is_soft() and state.predictor.is_soft()
 
     // Nothing has been lost, so the real merger is as good as one that was given the bands uncoded.
     invariant filters.are_in_step(state.splitter, ideal) and receiver.filters().is_near(ideal, 0, 2)

@@ -8,7 +8,7 @@ import ./filters { Block, block_size }
 
 const full_level = 256
 
-pub type Level = i32 where 0 <= it <= full_level
+type Level = i32 where 0 <= it <= full_level
 
 pub type Fader {
   pub is_active: Bool = true,
@@ -70,8 +70,7 @@ pub spec fn Fader.follows(self, last: Fader) -> Bool {
     and end == last.level_after(32)
 }
 
-// What's true of a fader at this level, given whether it has had a block, and faded down in its
-// last.
+// A fader's state, told by its level, whether it has had a block, and whether that one faded down.
 pub spec fn Fader.is_at(self, level: Int, has_started: Bool, was_fading: Bool) -> Bool {
   @level() == level
     and has_started == (@last_end is not none)
