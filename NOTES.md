@@ -1,22 +1,26 @@
 # Notes
 
 ## Open questions
-- **Is 3 bits a high enough floor?** Nothing wraps there, and overdriven tones keep their sign. But
-  noise at the rails can still be heard with the wrong sign, which a singer would take for the crack
-  that rule 4 forbids. That hasn't been seen from 5 bits up, and README.md has the measurements. For
-  now, 3 and 4 bits are allowed.
+- **Should a player notice a packet that's 44 seconds out of turn?** Early and late are counted as
+  they always were, by 16-bit numbers. So a packet that's held up for a whole wrap of them is taken
+  for a new one, and so is one from a restarted sender whose number happens to fit. Either is played
+  in another turn, against rule 9. For now, the host has to keep both from the player.
 
 ## Rules that must always hold
 1. Every singer hears their mix the same exact number of samples late, and that never changes.
-   It's the same before, during and after a fade.
+   It's the same before, during and after a fade. Once a player's turns are fixed, no loss, repair,
+   repeat or order of arrival changes it.
 2. Every packet is exactly the size that was chosen for the link, and every feed fits inside it.
 3. A feed has its guaranteed bits while it's active and until it has faded out, however loud the
-   others are.
-4. Sound that's too loud is clipped. It never wraps around into a crack in someone's ear.
+   others are. Repair never takes them.
+4. Sound that's too loud is clipped. It never wraps around into a crack in someone's ear. A sign
+   that's changed by coarse codes isn't a wrap.
 5. A lost packet heals by itself, and the mix is soon as if nothing had been lost.
 6. Nothing is allocated while sound is running.
 7. No sound and no packet, however damaged, crashes either end.
 8. A mute or an unmute fades, and never makes what's coded louder than what was put in.
+9. A player plays a turn as if nothing was lost whenever it accepted any packet that carries it in
+   time, and never plays it in another turn.
 
 ## Other rules
 - Samples are 16-bit, and the coder is tuned for 48 kHz.
@@ -43,3 +47,23 @@
 - A packet doesn't say which run of the sender made it. The host sends that.
 - Packet numbers wrap after 65,536, so one that's half of that or more ahead counts as late. One
   that's more than half of it late counts as early, and one that's all of it late (44 s) is played.
+
+### Protected links
+- A cushion is 1 to 8 turns, and a repair is 0 to 3 packets and no more than the cushion. They're
+  checked after the feeds and before the size. A plain link counts as cushion 0 and repair 0.
+- A packet carries its own turn and the `repair` turns before it, but none from before the sender's
+  first. The sound and the reported bits are a plain link's of (size - 8) / (repair + 1) bytes,
+  rounded down. The delay is 56 samples, and 32 for each turn of cushion.
+- A receiver refuses a protected packet as damaged. A player takes both kinds.
+- The first packet that a player accepts fixes the turns, the cushion and the repair, and its block
+  comes after `cushion` others. A restart forgets those and all that's held, and the sound dies away.
+- A player accepts a packet that has 0 to 31 blocks before its own, and answers with that count.
+  Otherwise it says the first of: damaged, no such feed, another link, early or late, a repeat. A
+  refused packet changes nothing.
+- To a player, a packet with a right checksum is still damaged if any feed of any turn doesn't fit,
+  or its turns aren't in a row or have different numbers of feeds. A receiver only looks as far as
+  its own feed.
+- Only a different cushion or repair makes a packet another link's. Its size and feeds may differ.
+- A block has arrived if its own packet was accepted, or else is repaired if an accepted packet
+  carried it, or else is concealed. It sounds as a receiver's would with just the concealed turns lost.
+- If two packets disagree about a turn, a player plays the turn's own, or else the first it accepted.
