@@ -177,6 +177,13 @@ pub inline fn open(packet: [u8]) -> Packet? {
   if packet.size < overhead(0) or packet.size < overhead(packet[2]) { return none }
   end = packet.size - checksum_size
   if packet.load_le32(end) != crc.crc32c(0, packet[..end]) { return none }
+  reopen(packet)
+}
+
+// Opens a packet whose checksum is known to be right.
+pub inline fn reopen(packet: [u8]) -> Packet {
+  proved require is_sealed(packet)
+
   Packet { number: packet.load_le16(0), feeds: packet[2], bytes: packet }
 }
 
@@ -202,6 +209,20 @@ pub inline fn Packet.codes(self, feed: FeedCount) -> Codes? {
   claim (result is not none) == has_feed(@bytes, feed)
   claim if result is some(codes) { codes == codes_in(@bytes, feed) }
 
+  start = @start(feed)
+  setup = @setup(feed)
+  if start + setup.bytes() > @bytes.size - checksum_size { return none }
+  get_codes(@bytes, start, setup)
+}
+
+// Whether every feed's codes are inside the packet.
+pub inline fn Packet.has_all_codes(self) -> Bool { @start(@feeds) <= @bytes.size - checksum_size }
+
+// Where a feed's codes start, which is where those before it end.
+inline fn Packet.start(self, feed: FeedCount) -> Size {
+  require feed <= @feeds
+  claim result == start_of(@bytes, feed)
+
   var start = codes_start(@feeds)
   for earlier in 0..feed {
     invariant start == start_of(@bytes, earlier)
@@ -210,9 +231,7 @@ pub inline fn Packet.codes(self, feed: FeedCount) -> Codes? {
     start += (widths & 15) + ((widths >> 4) & 15) + ((widths >> 8) & 15) + (widths >> 12)
   }
 
-  setup = @setup(feed)
-  if start + setup.bytes() > @bytes.size - checksum_size { return none }
-  get_codes(@bytes, start, setup)
+  start
 }
 
 inline fn get_codes(bytes: [u8], start: Size, setup: Setup) -> Codes {
