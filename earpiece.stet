@@ -11,6 +11,7 @@ must not panic
 part ends
 
 import ./codec/budget { Share }
+import ./codec/bundles { Bundler, Protection }
 import ./codec/differences { Predictor, Survey }
 import ./codec/fades { Fader }
 import ./codec/filters { Bands, Merger, Splitter }
@@ -22,8 +23,15 @@ pub const block_size = filters.block_size
 // How many samples later a sound is in the blocks that come out than in those that went in.
 pub const filter_delay = filters.delay
 
-// The whole delay in samples, which includes waiting for a block to fill. The link's is extra.
+// A plain link's delay in samples, which includes waiting for a block to fill. The radio's is
+// extra.
 pub const delay = block_size + filter_delay
+
+// The most turns that a protected link can wait for a packet, and the most that one can repair.
+pub const max_cushion = bundles.max_cushion
+pub const max_repair = bundles.max_repair
+
+fn delay_with(protection: Protection) -> Size { delay + block_size * protection.cushion }
 
 pub const max_feeds = packets.max_feeds
 
@@ -35,7 +43,8 @@ pub type Block = filters.Block
 
 pub type BadLink =
   | too_many_feeds
-  | bad_guarantee(Size)     // The feed that has it.
+  | bad_guarantee(Size)  // The feed that has it.
+  | bad_protection
   | packet_too_small(Size)  // The smallest size that would do.
 
 BadLink is Shown {
@@ -44,6 +53,8 @@ BadLink is Shown {
       :too_many_feeds => "a link can't have more than {max_feeds} feeds"
       :bad_guarantee(feed) =>
         "feed {feed}'s guarantee has to be from {min_bits} to {max_bits} bits a sample"
+      :bad_protection => "the cushion has to be from 1 to {max_cushion} turns, and the repair from 0 to {max_repair} "
+        + "packets and no more than the cushion"
       :packet_too_small(needed) => "these guarantees need a packet of at least {needed} bytes"
     }
   }
@@ -63,6 +74,9 @@ pub unique type Sender {
   feeds: List<Feed>,
   shares: List<Share>,
   number: u16 = 0,
+
+  // A plain link has none.
+  bundler: Bundler? = none,
 } where feeds.size <= max_feeds, shares.size == feeds.size
   // The guarantees fit even if no feed is muted.
   claim packets.overhead(@feeds.size) + @shares.sum(share => share.guarantee) <= @packet_size
@@ -76,8 +90,8 @@ internal data Feed {
   survey: Survey = Survey { modes: [0; 4], peaks: [0; 4] },
 }
 
-// Makes a link with a feed for each guarantee, all of them active. A guarantee is the fewest bits
-// for each sample that the feed may get. All of its memory is allocated here.
+// Makes a plain link with a feed for each guarantee, all of them active. A guarantee is the fewest
+// bits for each sample that the feed may get. All of its memory is allocated here.
 pub fn Sender.new(packet_size: Size, guaranteed_bits: [Int]) -> Sender fails BadLink {
   claim succeeds
     == (guaranteed_bits.size <= 255
@@ -98,6 +112,31 @@ pub fn Sender.new(packet_size: Size, guaranteed_bits: [Int]) -> Sender fails Bad
     every feed in result.feeds { feed == Feed {} }
   }
 
+  shares = shares_for(guaranteed_bits)
+  needed = smallest_turn(shares)
+  if packet_size < needed { fail :packet_too_small(needed) }
+  Sender { packet_size, feeds: List.filled(shares.size, Feed {}), shares }
+}
+
+// Makes a link whose Players wait `cushion` turns for each packet, and whose packets each carry the
+// `repair` turns before their own too. It has the sound and the bits of a plain link whose packets
+// have (packet_size - 8) / (repair + 1) bytes.
+pub fn Sender.protected(
+  packet_size: Size,
+  guaranteed_bits: [Int],
+  cushion: Int,
+  repair: Int,
+) -> Sender fails BadLink {
+  shares = shares_for(guaranteed_bits)
+  protection = bundles.protection_of(cushion, repair) else fail :bad_protection
+  needed = protection.packet_size(smallest_turn(shares))
+  if packet_size < needed { fail :packet_too_small(needed) }
+
+  bundler = Bundler(protection, protection.turn_size(packet_size))
+  Sender { packet_size, feeds: List.filled(shares.size, Feed {}), shares, bundler }
+}
+
+fn shares_for(guaranteed_bits: [Int]) -> List<Share> fails BadLink {
   if guaranteed_bits.size > max_feeds { fail :too_many_feeds }
 
   var shares = List<Share>()
@@ -110,10 +149,24 @@ pub fn Sender.new(packet_size: Size, guaranteed_bits: [Int]) -> Sender fails Bad
     shares.push(Share(bits * block_size / 8))
   }
 
-  needed = packets.overhead(shares.size) + shares.sum(share => share.guarantee)
-  if packet_size < needed { fail :packet_too_small(needed) }
-  Sender { packet_size, feeds: List.filled(shares.size, Feed {}), shares }
+  shares
 }
+
+// The size of a plain packet that has just the guarantees.
+fn smallest_turn(shares: [Share]) -> Size {
+  require shares.size <= max_feeds
+
+  packets.overhead(shares.size) + shares.sum(share => share.guarantee)
+}
+
+internal fn Sender.protection(self) -> Protection { @bundler?.protection else bundles.plain }
+
+// These are both 0 on a plain link.
+pub fn Sender.cushion(self) -> Size { @protection().cushion }
+pub fn Sender.repair(self) -> Size { @protection().repair }
+
+// The link's delay in samples, with its cushion.
+pub fn Sender.delay(self) -> Size { delay_with(@protection()) }
 
 pub fn Sender.feed_count(self) -> Size { @feeds.size }
 
@@ -193,6 +246,13 @@ pub simd fn Sender.encode(edit self, blocks: [Block], edit packet: [u8]) {
   // What a receiver reads from it is the setup and the codes of that feed's own block.
   claim every feed in 0..@feed_count() { @did_send(old self, feed, blocks[feed], packet) }
 
+  turn_size = @bundler?.turn_size else return @encode_turn(blocks, edit packet)
+  @encode_turn(blocks, edit packet[bundles.own_start..bundles.own_start + turn_size])
+  if edit @bundler is some(bundler) { bundler.finish(edit packet) }
+}
+
+// Fills `packet` with one turn, as a plain link sends it.
+inline fn Sender.encode_turn(edit self, blocks: [Block], edit packet: [u8]) {
   for index, edit feed in @feeds {
     invariant every i in 0..index {
       @feeds[i].did_take(old @feeds[i], blocks[i])
@@ -205,7 +265,7 @@ pub simd fn Sender.encode(edit self, blocks: [Block], edit packet: [u8]) {
     @shares[index].listen(feed.survey.peaks)
   }
 
-  budget.divide(edit @shares, @packet_size - packets.overhead(@feeds.size))
+  budget.divide(edit @shares, packet.size - packets.overhead(@feeds.size))
 
   spec surveyed = @feeds
   packets.put_header(edit packet, @number, @feeds.size)

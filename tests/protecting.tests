@@ -1,0 +1,80 @@
+// The sending end of a protected link.
+import earpiece { BadLink, Receiver, Sender }
+import ./plain_protection
+import ./sounds { Sound }
+
+test "a protected link needs 8 bytes, and a plain packet for each turn that it carries" {
+  (cushion, repair, needed, delay) = each((2, 1, 164, 120), (3, 2, 242, 152), (8, 0, 86, 312))
+  sender = Sender.protected(needed, [6, 4, 4], cushion, repair)
+  expect sender.delay() == delay and sender.packet_size == needed
+  expect sender.cushion() == cushion and sender.repair() == repair
+  for size in [0, 7, needed - 1] {
+    expect refusal(size, [6, 4, 4], cushion, repair) == BadLink.packet_too_small(needed)
+  }
+}
+
+fn refusal(size: Size, bits: [Int], cushion: Int, repair: Int) -> BadLink? {
+  _ = Sender.protected(size, bits, cushion, repair) catch reason { return reason }
+  none
+}
+
+expect Sender(78, [6, 4, 4]).delay() == 56
+
+test "a cushion or a repair that's out of range is refused, after the feeds and before the size" {
+  (cushion, repair) =
+    each((0, 0), (9, 1), (8, 4), (1, 2), (2, -1), (-1, -1), (Int.max_value(), Int.max_value()))
+  expect Sender.protected(each(10, 1000), [6, 4, 4], cushion, repair) fails :bad_protection
+  expect Sender.protected(10, [6, 2], cushion, repair) fails :bad_guarantee(1)
+  expect Sender.protected(10, List.filled(256, 2), cushion, repair) fails :too_many_feeds
+}
+
+expect "{BadLink.bad_protection}"
+  == "the cushion has to be from 1 to 8 turns, and the repair from 0 to 3 packets and no more than "
+    + "the cushion"
+
+type Bits = Int where 3 <= it <= 15
+type Feeds = List<(Sound, Bits)> where it.size <= 4
+type Cushion = Int where 1 <= it <= 8
+type Repair = Int where 0 <= it <= 3
+
+test "a protected link sends a smaller plain link's packets and bits, through any mutes" (
+  feeds: Feeds,
+  spare: u8,
+  cushion: Cushion,
+  most_repair: Repair,
+  turns: List<[Bool; 4]>,
+) {
+  repair = min(most_repair, cushion)
+  bits = feeds.map(((_, bits)) => Int(bits))
+  size = 8 + (repair + 1) * (7 + 5 * bits.size + 4 * bits.sum()) + spare
+  recordings = feeds.map(((sound, _)) => sounds.blocks(sound, turns.size))
+  var sender = Sender.protected(size, bits, cushion, repair)
+  var plain = Sender((size - 8) / (repair + 1), bits)
+  var sent = List.filled(turns.size, List.filled(size, u8(0xff)))
+  var sent_plain = List.filled(turns.size, List.filled(plain.packet_size, u8(0)))
+  for turn, active in turns {
+    for feed in 0..feeds.size {
+      sender.set_active(feed, active[feed])
+      plain.set_active(feed, active[feed])
+    }
+
+    blocks = recordings.map(recording => recording[turn])
+    sender.encode(blocks, edit sent[turn])
+    plain.encode(blocks, edit sent_plain[turn])
+    for feed in 0..feeds.size {
+      expect sender.bits_sent(feed) == plain.bits_sent(feed)
+      expect not active[feed] or sender.bits_sent(feed) >= 32 * bits[feed]
+    }
+  }
+
+  expect sent == plain_protection.protect(size, cushion, repair, sent_plain)
+}
+
+test "a receiver refuses protected packets as damaged" {
+  var sender = Sender.protected(296, [15], cushion: 3, repair: each(0..4))
+  var receiver = Receiver(0), packet = [u8(0); 296]
+  for block in sounds.blocks(:chord, 6) {
+    sender.encode([block], edit packet)
+    expect receiver.decode(packet) fails :damaged
+  }
+}
