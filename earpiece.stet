@@ -1,18 +1,18 @@
 // Sends several musicians' earpiece feeds over one link, in small packets of a fixed size.
 //
 // A Sender turns one block of every feed into one packet. Each musician's Receiver turns that back
-// into a block of their own feed. Neither reads a clock or uses the network, which is left to the
-// program that imports them.
+// into a block of their own feed, or their Player does if the link is protected. None of them reads
+// a clock or uses the network, which is left to the program that imports them.
 
 pub module
 
 must not panic
 
-part ends
+part player, ends
 
 import ./codec/budget { Share }
 import ./codec/bundles { Bundler, Protection }
-import ./codec/differences { Predictor, Survey }
+import ./codec/differences { Codes, Predictor, Setup, Survey }
 import ./codec/fades { Fader }
 import ./codec/filters { Bands, Merger, Splitter }
 import ./codec/packets
@@ -303,7 +303,8 @@ Refusal is Shown {
 
 // The receiving end of one feed. Each block that it gives out is one turn, whether it comes from
 // `decode` or from `conceal`. The first packet that it plays fixes the turn of every later one, so
-// nothing that the link does can change the delay.
+// nothing that the link does can change the delay. It refuses a protected link's packets as
+// damaged, since it would run ahead of that link's Players.
 pub type Receiver {
   pub readonly feed: Size,
 
@@ -360,9 +361,13 @@ pub simd fn Receiver.decode(edit self, packet: [u8]) -> Block fails Refusal {
   }
 
   codes = opened.codes(@feed) else fail :damaged
-  @due = opened.number +% 1
+  @play(opened.number, opened.setup(@feed), codes)
+}
+
+inline fn Receiver.play(edit self, number: u16, setup: Setup, codes: Codes) -> Block {
+  @due = number +% 1
   @missed = 0
-  @merger.merge(@predictor.decode(opened.setup(@feed), codes))
+  @merger.merge(@predictor.decode(setup, codes))
 }
 
 // Returns a block for a turn that has no packet. The sound dies away instead of stopping dead.
