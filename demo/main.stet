@@ -1,8 +1,9 @@
 // Sends four personal mixes over one link, first with no losses and then with some, and reports
-// what each musician gets.
-import earpiece { Block, Receiver, Sender, block_size }
+// what each musician gets. Then compares a plain link and a protected one on a poor radio.
+import earpiece { Block, Mark, Player, Receiver, Sender, block_size }
 import random
 import ./band { Faders, sample_rate }
+import ./radio { Radio }
 
 const packet_size = 128
 const turns_per_second = sample_rate / block_size
@@ -31,6 +32,15 @@ const musicians: List<Musician> = [
     faders: Faders { voice: 40, keys: 40, bass: 150, drums: 300 },
   },
 ]
+
+const guarantees: List<Int> = musicians.map(musician => musician.guaranteed_bits)
+
+fn plain_sender() -> Sender { Sender(packet_size, guarantees) }
+
+// This has the plain link's sound. Its cushion leaves time for a repair that's late too.
+fn protected_sender() -> Sender {
+  Sender.protected(8 + 2 * packet_size, guarantees, cushion: 1 + radio.most_turns_late, repair: 1)
+}
 
 // A packet can't show whether its sender has been restarted or it's just late. So the desk counts
 // its sender's runs, and sends that beside each packet.
@@ -80,11 +90,17 @@ fn mixed_block(faders: Faders, turn: Int) -> Block {
   block
 }
 
-// All that one musician was sent and heard, and the bits of each of their packets.
-data Take { sent: List<i16> = [], heard: List<i16> = [], bits: List<Int> = [] }
+// All that one musician was sent and heard, the bits of each of their packets, and any player's
+// marks.
+data Take {
+  sent: List<i16> = [],
+  heard: List<i16> = [],
+  bits: List<Int> = [],
+  marks: List<Mark> = [],
+}
 
 fn perform(turns: Size, loss: F64) -> List<Take> {
-  var sender = Sender(packet_size, musicians.map(musician => musician.guaranteed_bits))
+  var sender = plain_sender()
   var packs = List.filled_by(musicians.size, feed => BeltPack(feed))
   var packet = [u8(0); packet_size], rng = random.new(1)
   var takes = List.filled(musicians.size, Take {})
@@ -103,6 +119,33 @@ fn perform(turns: Size, loss: F64) -> List<Take> {
   takes
 }
 
+// Each musician has a player, and their own path from the desk.
+fn broadcast(take sender: Sender, turns: Size) -> List<Take> {
+  var players = List.filled_by(musicians.size, feed => Player(feed))
+  var radios = List.filled_by(musicians.size, feed => Radio(seed: feed))
+  var packet = List.filled(sender.packet_size, u8(0))
+  var takes = List.filled(musicians.size, Take {})
+  for turn in 0..turns {
+    blocks = musicians.map(musician => mixed_block(musician.faders, turn))
+    sender.encode(blocks, edit packet)
+    for feed, edit player in players {
+      for landed in radios[feed].carry(packet) {
+        _ = player.offer(landed) catch :late(_) {}
+      }
+
+      (block, mark) = player.take_block()
+
+      takes[feed].sent.extend(blocks[feed])
+      takes[feed].heard.extend(block)
+
+      // The first blocks are from before the sender started.
+      if turn >= sender.cushion() { takes[feed].marks.push(mark) }
+    }
+  }
+
+  takes
+}
+
 // How far the sound is above the noise, in decibels, if it's taken to be this many samples late.
 fn Take.clarity(self, lag: Size) -> F64 {
   var sound = 0, noise = 0
@@ -115,7 +158,8 @@ fn Take.clarity(self, lag: Size) -> F64 {
 }
 
 fn Take.measured_delay(self) -> Int {
-  lag = List.filled_by(64, lag => @clarity(lag)).find_max_by(clarity => clarity) else never
+  lag = List.filled_by(5 * block_size, lag => @clarity(lag)).find_max_by(clarity => clarity)
+    else never
   block_size + lag
 }
 
@@ -125,6 +169,23 @@ fn per_sample(bits: Int?) -> Text {
 
 fn print_row(cells: [Text]) {
   Console.print(cells.map(cell => cell.pad_start(12)).join(""))
+}
+
+fn print_broadcast(title: Str, take sender: Sender) {
+  Console.print(
+    "\n{title}: {sender.packet_size} bytes, cushion {sender.cushion()}, repair {sender.repair()}"
+  )
+  print_row(["mix", "delay", "repaired", "concealed", "clarity"])
+  for feed, recorded in broadcast(sender, 2 * turns_per_second) {
+    delay = recorded.measured_delay()
+    print_row([
+      musicians[feed].name,
+      "{delay} samples",
+      "{recorded.marks.count(mark => mark == :repaired)}",
+      "{recorded.marks.count(mark => mark == :concealed)}",
+      "{recorded.clarity(delay - block_size).to_fixed(0)} dB",
+    ])
+  }
 }
 
 fn main() {
@@ -145,4 +206,11 @@ fn main() {
       "{lossy[feed].clarity(earpiece.filter_delay).to_fixed(0)} dB",
     ])
   }
+
+  Console.print(
+    "\nTwo seconds on a radio that loses {radio.loss_percent}% of packets, and holds "
+      + "{radio.late_percent}% back by up to {radio.most_turns_late} turns"
+  )
+  print_broadcast("Plain", plain_sender())
+  print_broadcast("Protected", protected_sender())
 }

@@ -49,3 +49,11 @@ test "a belt pack whose first packet was held up catches up after a second" {
 
   expect pack.receiver.missed == 0
 }
+
+test "on the same radio, a protected link plays the turns that a plain one conceals" {
+  (plain, protected) = (broadcast(plain_sender(), 150), broadcast(protected_sender(), 150))
+  for feed in 0..musicians.size {
+    expect plain[feed].measured_delay() == 56 and protected[feed].measured_delay() == 152
+    expect plain[feed].marks.has(:concealed) and not protected[feed].marks.has(:concealed)
+  }
+}
