@@ -1,5 +1,5 @@
-// Times both ends of a link, on as many seconds of sound as the argument says.
-import earpiece { Block, Receiver, Sender, block_size }
+// Times both ends of plain and protected links, on as many seconds of sound as the argument says.
+import earpiece { Block, Player, Receiver, Sender, block_size }
 import random
 
 const turns_per_second = 48_000 / block_size
@@ -14,10 +14,10 @@ fn noise(edit rng: random.Rng) -> Block {
   block
 }
 
-fn time_link(feeds: Size, seconds: Int) {
+fn time_link<E>(take sender: Sender, seconds: Int, play: fn([u8]) -> Block fails E) {
+  feeds = sender.feed_count()
   var rng = random.new(1)
   sound = List.filled_by(loop_turns, _ => List.filled_by(feeds, _ => noise(edit rng)))
-  var sender = Sender(32 * feeds, List.filled(feeds, 4)), receiver = Receiver(feeds - 1)
   var packets = List.filled(loop_turns, List.filled(sender.packet_size, u8(0)))
   var sending = 0s, receiving = 0s, checksum = 0
   rounds = (seconds * turns_per_second).ceil_div(loop_turns)
@@ -25,7 +25,7 @@ fn time_link(feeds: Size, seconds: Int) {
     start = Clock.monotonic()
     for turn, blocks in sound { sender.encode(blocks, edit packets[turn]) }
     middle = Clock.monotonic()
-    for packet in packets { checksum += receiver.decode(packet)[0] }
+    for packet in packets { checksum += play(packet)[0] }
     sending += middle - start
     receiving += Clock.monotonic() - middle
   }
@@ -37,10 +37,30 @@ fn time_link(feeds: Size, seconds: Int) {
   )
 }
 
+fn time_links(seconds: Int) {
+  feed_counts = [1, 8, 32, earpiece.max_feeds]
+  Console.print("Plain")
+  for feeds in feed_counts {
+    var receiver = Receiver(feeds - 1)
+    time_link(Sender(32 * feeds, List.filled(feeds, 4)), seconds, packet => receiver.decode(packet))
+  }
+
+  // These have the same sound.
+  Console.print("Protected, with cushion 2 and repair 1")
+  for feeds in feed_counts {
+    var player = Player(feeds - 1)
+    sender = Sender.protected(8 + 2 * 32 * feeds, List.filled(feeds, 4), cushion: 2, repair: 1)
+    time_link(sender, seconds, packet => {
+      _ = player.offer(packet)
+      player.take_block().0
+    })
+  }
+}
+
 fn main() -> u8 {
   args = Env.args()
   if args.size == 1 and args[0].to_int() is some(seconds) and 1 <= seconds <= 86_400 {
-    for feeds in [1, 8, 32, earpiece.max_feeds] { time_link(feeds, seconds) }
+    time_links(seconds)
     return 0
   }
 
