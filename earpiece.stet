@@ -78,8 +78,10 @@ pub unique type Sender {
   // A plain link has none.
   bundler: Bundler? = none,
 } where feeds.size <= max_feeds, shares.size == feeds.size
-  // The guarantees fit even if no feed is muted.
-  claim packets.overhead(@feeds.size) + @shares.sum(share => share.guarantee) <= @packet_size
+  // The guarantees fit in each turn, even if no feed is muted.
+  claim packets.overhead(@feeds.size) + @shares.sum(share => share.guarantee)
+    <= (@bundler?.turn_size else @packet_size)
+  claim if @bundler is some(bundler) { bundler.suits(@packet_size) }
 
 // The bands and the survey are of the block that's being sent.
 internal data Feed {
@@ -107,6 +109,10 @@ pub fn Sender.new(packet_size: Size, guaranteed_bits: [Int]) -> Sender fails Bad
     }
   }
 
+  claim if succeeds {
+    result.cushion() == 0 and result.repair() == 0 and result.delay() == 56
+  }
+
   // No feed has had a block yet, so its first one has no fade.
   claim if succeeds {
     every feed in result.feeds { feed == Feed {} }
@@ -127,6 +133,36 @@ pub fn Sender.protected(
   cushion: Int,
   repair: Int,
 ) -> Sender fails BadLink {
+  spec has_good_feeds = guaranteed_bits.size <= 255 and guaranteed_bits.all(bits => 3 <= bits <= 15)
+  spec is_in_range = 1 <= cushion <= 8 and 0 <= repair <= 3 and repair <= cushion
+  spec smallest = 8 + (repair + 1) * (7 + guaranteed_bits.sum(bits => 5 + 4 * bits))
+
+  claim succeeds == (has_good_feeds and is_in_range and smallest <= packet_size)
+  claim if has_good_feeds and not is_in_range { fails :bad_protection }
+  claim if fails :packet_too_small(size) { size == smallest }
+  claim if succeeds {
+    result.packet_size == packet_size and result.feed_count() == guaranteed_bits.size
+  }
+
+  claim if succeeds {
+    every feed in 0..guaranteed_bits.size {
+      result.is_active(feed) and result.bits_guaranteed(feed) == block_size * guaranteed_bits[feed]
+    }
+  }
+
+  claim if succeeds {
+    result.cushion() == cushion
+      and result.repair() == repair
+      and result.delay() == 56 + 32 * cushion
+  }
+
+  // Nothing has been sent yet, so its first packet has no fade and no earlier turns.
+  claim if succeeds {
+    result.number == 0
+      and result.turns_kept() == 0
+      and every feed in result.feeds { feed == Feed {} }
+  }
+
   shares = shares_for(guaranteed_bits)
   protection = bundles.protection_of(cushion, repair) else fail :bad_protection
   needed = protection.packet_size(smallest_turn(shares))
@@ -137,6 +173,15 @@ pub fn Sender.protected(
 }
 
 fn shares_for(guaranteed_bits: [Int]) -> List<Share> fails BadLink {
+  claim succeeds == (guaranteed_bits.size <= 255 and guaranteed_bits.all(bits => 3 <= bits <= 15))
+  claim succeeds or fails :too_many_feeds | :bad_guarantee(_)
+  claim if succeeds {
+    result.size == guaranteed_bits.size
+      and 5 * result.size + result.sum(share => share.guarantee)
+        == guaranteed_bits.sum(bits => 5 + 4 * bits)
+      and every feed in 0..result.size { result[feed].guarantee == 4 * guaranteed_bits[feed] }
+  }
+
   if guaranteed_bits.size > max_feeds { fail :too_many_feeds }
 
   var shares = List<Share>()
@@ -202,9 +247,10 @@ pub fn Sender.bits_guaranteed(self, feed: Size) -> Int {
   8 * @shares[feed].guarantee
 }
 
-// Whether two senders have the same packet size, feeds and guarantees.
+// Whether two senders have the same packet size, cushion, repair, feeds and guarantees.
 pub spec fn Sender.has_terms_of(self, other: Sender) -> Bool {
   @packet_size == other.packet_size
+    and @protection() == other.protection()
     and @feed_count() == other.feed_count()
     and every feed in 0..@feed_count() { @bits_guaranteed(feed) == other.bits_guaranteed(feed) }
 }
@@ -227,7 +273,10 @@ pub simd fn Sender.encode(edit self, blocks: [Block], edit packet: [u8]) {
 
   // The packet itself gives each feed its guarantee until it has faded out, and has room for all
   // that it gives.
-  claim every feed in 0..@feed_count() { 8 * packets.bytes_given(packet, feed) == @bits_sent(feed) }
+  claim every feed in 0..@feed_count() {
+    8 * packets.bytes_given(own_turn(packet), feed) == @bits_sent(feed)
+  }
+
   claim every feed in 0..@feed_count() {
     if @is_active(feed) or not (old self).has_faded_out(feed) {
       @bits_sent(feed) >= @bits_guaranteed(feed)
@@ -236,23 +285,40 @@ pub simd fn Sender.encode(edit self, blocks: [Block], edit packet: [u8]) {
     }
   }
 
-  claim packets.overhead(@feed_count()) + @shares.sum(share => share.bytes()) <= packet.size
+  claim packets.overhead(@feed_count()) + @shares.sum(share => share.bytes())
+    <= own_turn(packet).size
 
-  // It's whole and has the next number, so each feed's receiver will play it in its turn.
-  claim packets.is_sealed(packet) and packets.feeds_in(packet) == @feed_count()
-  claim every feed in 0..@feed_count() { packets.has_feed(packet, feed) }
-  claim packet.le16(0) == old @number and @number == old @number +% 1
+  // Its own turn is whole and has the next number, so it will be played when that comes.
+  claim packets.is_sealed(own_turn(packet)) and packets.feeds_in(own_turn(packet)) == @feed_count()
+  claim every feed in 0..@feed_count() { packets.has_feed(own_turn(packet), feed) }
+  claim own_turn(packet).le16(0) == old @number and @number == old @number +% 1
 
   // What a receiver reads from it is the setup and the codes of that feed's own block.
-  claim every feed in 0..@feed_count() { @did_send(old self, feed, blocks[feed], packet) }
+  claim every feed in 0..@feed_count() { @did_send(old self, feed, blocks[feed], own_turn(packet)) }
 
-  turn_size = @bundler?.turn_size else return @encode_turn(blocks, edit packet)
+  // It carries the turns before it too. If it's protected, a Receiver takes it to be damaged.
+  claim bundles.protection_in(packet) == @protection() and @did_bundle(old self, packet)
+  claim if @cushion() == 0 { own_turn(packet) == packet } else { not packets.is_sealed(packet) }
+
+  turn_size = @bundler?.turn_size else {
+    @encode_turn(blocks, edit packet)
+    proof bundles.plain_is_one_turn(packet)
+    return
+  }
+
   @encode_turn(blocks, edit packet[bundles.own_start..bundles.own_start + turn_size])
   if edit @bundler is some(bundler) { bundler.finish(edit packet) }
 }
 
 // Fills `packet` with one turn, as a plain link sends it.
 inline fn Sender.encode_turn(edit self, blocks: [Block], edit packet: [u8]) {
+  proved require blocks.size == @feed_count(), packet.size == @turn_size()
+  claim @has_terms_of(old self) and identical(@bundler, old @bundler)
+  claim @did_share(old self, packet)
+  claim packets.is_whole(packet) and packets.feeds_in(packet) == @feed_count()
+  claim packet.le16(0) == old @number and @number == old @number +% 1
+  claim every feed in 0..@feed_count() { @did_send(old self, feed, blocks[feed], packet) }
+
   for index, edit feed in @feeds {
     invariant every i in 0..index {
       @feeds[i].did_take(old @feeds[i], blocks[i])

@@ -8,6 +8,43 @@ pub spec fn Sender.has_faded_out(self, feed: Size) -> Bool {
   @feeds[feed].fader.has_faded_out()
 }
 
+// The plain packet of a packet's own turn. On a plain link, that's all of it.
+internal spec fn own_turn(packet: [u8]) -> [u8] { bundles.turn_in(packet, 0) }
+
+spec fn Sender.turn_size(self) -> Int { @bundler?.turn_size else @packet_size }
+
+// Whether the packet gives each feed the bits that are reported, and those are what it's owed.
+spec fn Sender.did_share(self, last: Sender, packet: [u8]) -> Bool {
+  @feed_count() == last.feed_count()
+    and packets.overhead(@feed_count()) + @shares.sum(share => share.bytes()) <= packet.size
+    and every feed in 0..@feed_count() {
+      @is_active(feed) == last.is_active(feed)
+        and 8 * packets.bytes_given(packet, feed) == @bits_sent(feed)
+        and if last.has_faded_out(feed) {
+          @bits_sent(feed) == 0
+        } else {
+          @bits_sent(feed) >= @bits_guaranteed(feed)
+        }
+    }
+}
+
+// How many earlier turns the next packet will carry.
+internal spec fn Sender.turns_kept(self) -> Int { @bundler?.carried else 0 }
+
+// The one that it will carry at this age.
+internal spec fn Sender.kept(self, age: Int) -> [u8] {
+  if @bundler is some(bundler) { bundler.kept(age) } else { [] }
+}
+
+// Whether the packet carries the turns that `last` had kept, and its newest are now kept.
+internal spec fn Sender.did_bundle(self, last: Sender, packet: [u8]) -> Bool {
+  if @bundler is some(now) and last.bundler is some(before) {
+    now.did_bundle(before, packet)
+  } else {
+    bundles.carried_in(packet) == 0
+  }
+}
+
 // Whether the packet holds a feed's block, faded, split and coded from where `last` left off.
 internal spec fn Sender.did_send(
   self,

@@ -44,8 +44,8 @@ fn Event.suits(self, feeds: Size) -> Bool {
   }
 }
 
-// A new or restarted receiver can join any sender at any time, and plays every packet that arrives
-// in its turn.
+// A new or restarted receiver can join any plain link at any time, and plays every packet that
+// arrives in its turn.
 pub fn play_all_that_arrives(
   edit sender: Sender,
   edit receiver: Receiver,
@@ -54,7 +54,7 @@ pub fn play_all_that_arrives(
 ) fails Refusal {
   require receiver.feed < sender.feed_count(), packet.size == sender.packet_size
   require every event in events { event.suits(sender.feed_count()) }
-  require receiver.due is none
+  require receiver.due is none, sender.cushion() == 0
   claim succeeds
 
   for event in events {
@@ -80,6 +80,8 @@ pub fn play_all_that_arrives(
 // here is worked out from the calls alone, so this doesn't take the sender's word for it.
 pub fn fades_and_keeps_its_bits(
   guaranteed_bits: [Int],
+  cushion: Int,
+  repair: Int,
   feed: Size,
   edit packet: [u8],
   events: [Event],
@@ -88,7 +90,12 @@ pub fn fades_and_keeps_its_bits(
   require every event in events { event.suits(guaranteed_bits.size) }
   claim if succeeds { result }
 
-  var sender = Sender(packet.size, guaranteed_bits)
+  var sender = if cushion == 0 {
+    Sender(packet.size, guaranteed_bits)
+  } else {
+    Sender.protected(packet.size, guaranteed_bits, cushion, repair)
+  }
+
   spec var is_active = true
   spec var has_started = false
   spec var level = 256
@@ -105,7 +112,7 @@ pub fn fades_and_keeps_its_bits(
 
         spec step = if is_active { 1 } else { -1 }
         spec is_fading = not is_active and level > 0
-        spec bits = 8 * packets.bytes_given(packet, feed)
+        spec bits = 8 * packets.bytes_given(earpiece.own_turn(packet), feed)
         spec is_kept = is_kept
           and is_faded(sender.state_of(feed).splitter, blocks[feed], level, step)
           and if is_active or is_fading or was_fading {
@@ -340,6 +347,7 @@ pub fn fall_silent(
 ) -> Block fails Refusal {
   require receiver.feed < sender.feed_count(), packet.size == sender.packet_size
   require every (blocks, _) in turns { blocks.size == sender.feed_count() }
+  require sender.cushion() == 0
   proved require every (_, is_lost) in turns { is_lost or sender.has_faded_out(receiver.feed) }
   proved require receiver.due is none or receiver.due == sender.next_number()
   claim succeeds

@@ -12,6 +12,8 @@
 
 must not panic
 
+part bundled
+
 import crc
 import ./packets { Packet }
 
@@ -59,11 +61,15 @@ pub inline fn Protection.packet_size(self, turn_size: Size) -> Int {
 pub type Bundler {
   pub readonly protection: Protection,
   pub readonly turn_size: Size,
-  carried: Age = 0,
+  pub readonly carried: Age = 0,
   earlier: List<u8>,
 }
+  claim protection_of(@protection.cushion, @protection.repair) is not none
+  claim @carried <= @protection.repair and @earlier.size == @protection.repair * @turn_size
 
 pub fn Bundler.new(protection: Protection, turn_size: Size) -> Bundler {
+  proved require protection_of(protection.cushion, protection.repair) is not none
+
   Bundler { protection, turn_size, earlier: List.filled(protection.repair * turn_size, u8(0)) }
 }
 
@@ -72,7 +78,11 @@ pub const own_start = header_size
 
 // Fills in the rest of a bundle whose own turn has been written.
 pub fn Bundler.finish(edit self, edit packet: [u8]) {
-  require packet.size >= @protection.packet_size(@turn_size)
+  proved require @suits(packet.size)
+  claim @protection == old @protection and @turn_size == old @turn_size
+  claim protection_in(packet) == @protection and not packets.is_sealed(packet)
+  claim turn_in(packet, 0) == (old packet)[own_start..own_start + @turn_size]
+  claim @did_bundle(old self, packet)
 
   packet[0] = u8(@protection.cushion)
   packet[1] = u8(@protection.repair)
@@ -91,11 +101,19 @@ pub fn Bundler.finish(edit self, edit packet: [u8]) {
 
 inline fn checksum(bytes: [u8]) -> u32 { crc.crc32c(0, bytes) ^ checksum_mask }
 
-// A packet of either kind that isn't damaged anywhere. A plain one carries no earlier turns.
-pub type Bundle { pub readonly protection: Protection, pub readonly carried: Age, bytes: [u8] }
+// A packet of either kind. A plain one carries no earlier turns.
+pub type Bundle {
+  pub readonly protection: Protection,
+  pub readonly carried: Age,
+  pub readonly bytes: [u8],
+}
+  claim @protection == protection_in(@bytes) and @carried == carried_in(@bytes)
 
 // Returns none if any part of the packet is damaged.
 pub inline fn open(packet: [u8]) -> Bundle? {
+  claim (result is not none) == is_whole(packet)
+  claim if result is some(opened) { opened.bytes == packet }
+
   bundle = read_header(packet) else Bundle { protection: plain, carried: 0, bytes: packet }
   own = try packets.open(bundle.bytes_of(0))
   if not own.has_all_codes() { return none }
@@ -103,6 +121,8 @@ pub inline fn open(packet: [u8]) -> Bundle? {
   // A CRC can't tell one packet that ends in the same kind of CRC from another. So it's the
   // numbers, and not the bundle's checksum, that show each turn to be in its place.
   for age in 1..bundle.carried + 1 {
+    invariant every newer in 0..age { has_turn(packet, newer) }
+
     turn = try packets.open(bundle.bytes_of(age))
     if turn.number != own.number -% u16(age) or turn.feeds != own.feeds { return none }
     if not turn.has_all_codes() { return none }
@@ -125,12 +145,16 @@ inline fn read_header(packet: [u8]) -> Bundle? {
 
 // The plain packet of the turn that's `age` before the bundle's own.
 pub inline fn Bundle.turn(self, age: Age) -> Packet {
-  require age <= @carried
+  proved require age <= @carried, has_turn(@bytes, age)
+  claim result.bytes == turn_in(@bytes, age)
 
   packets.reopen(@bytes_of(age))
 }
 
 inline fn Bundle.bytes_of(self, age: Age) -> [u8] {
+  proved require age <= @carried
+  claim result == turn_in(@bytes, age)
+
   if @protection == plain { return @bytes }
   size = @protection.turn_size(@bytes.size)
   start = own_start + age * size

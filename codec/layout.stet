@@ -17,6 +17,11 @@ pub spec fn has_feed(packet: [u8], feed: Int) -> Bool {
   feed < feeds_in(packet) and start_of(packet, feed) + bytes_given(packet, feed) <= packet.size - 4
 }
 
+// Whether a receiver of any of a packet's feeds could play it.
+pub spec fn is_whole(packet: [u8]) -> Bool {
+  is_sealed(packet) and every feed in 0..feeds_in(packet) { has_feed(packet, feed) }
+}
+
 // The bytes of codes that a packet gives a feed, which is the sum of its four widths.
 pub spec fn bytes_given(packet: [u8], feed: Int) -> Int {
   lower = byte_at(packet, 3 + 5 * feed)

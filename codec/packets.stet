@@ -216,7 +216,19 @@ pub inline fn Packet.codes(self, feed: FeedCount) -> Codes? {
 }
 
 // Whether every feed's codes are inside the packet.
-pub inline fn Packet.has_all_codes(self) -> Bool { @start(@feeds) <= @bytes.size - checksum_size }
+pub inline fn Packet.has_all_codes(self) -> Bool {
+  claim result == every feed in 0..@feeds { has_feed(@bytes, feed) }
+
+  fits = @start(@feeds) <= @bytes.size - checksum_size
+
+  // The last feed's codes end after all the others.
+  proof {
+    if fits { feeds_are_kept(@bytes, @bytes, @feeds) }
+  }
+
+  prove fits or not has_feed(@bytes, @feeds - 1)
+  fits
+}
 
 // Where a feed's codes start, which is where those before it end.
 inline fn Packet.start(self, feed: FeedCount) -> Size {
