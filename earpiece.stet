@@ -8,7 +8,7 @@ pub module
 
 must not panic
 
-part player, ends
+part player, ends, holding
 
 import ./codec/budget { Share }
 import ./codec/bundles { Bundler, Protection }

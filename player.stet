@@ -37,15 +37,24 @@ pub type Player {
   protection: Protection? = none,
   held: [Held; held_turns] = [Held {}; held_turns],
 }
+  claim (@protection is none) == (@receiver.due is none)
+  claim if @protection is none {
+    every place in 0..held_turns { @held[place] == Held {} }
+  }
 
 // A player can join at any time, and learns the rest of the link from its packets.
-pub fn Player.new(feed: Size) -> Player { Player { receiver: Receiver(feed) } }
+pub fn Player.new(feed: Size) -> Player {
+  claim result.feed() == feed and result.is_fresh()
+
+  Player { receiver: Receiver(feed) }
+}
 
 pub fn Player.feed(self) -> Size { @receiver.feed }
 
 // The link's delay in samples, or none until a packet has been accepted.
 pub fn Player.delay(self) -> Size? {
   claim never allocates
+  claim if @protection is some(link) { result == 56 + 32 * link.cushion } else { result is none }
 
   delay_with(try @protection)
 }
@@ -57,6 +66,21 @@ pub simd fn Player.offer(edit self, packet: [u8]) -> Size fails OfferRefusal {
   claim never frees
   claim terminates
   claim if fails { identical(self, old self) }
+  claim succeeds == ((old self).refusal(packet) is none)
+  claim if fails reason { (old self).refusal(packet) == reason }
+  claim if succeeds { result == (old self).blocks_before(packet) }
+  claim if succeeds {
+    every ahead in 0..32 { @held_at(ahead) == (old self).held_with(packet, ahead) }
+  }
+
+  // The first packet fixes the turns and the delay. No other moves them, or touches the sound.
+  claim if succeeds {
+    @is_at(bundles.protection_in(packet), packets.number_in(own_turn(packet)) - result)
+  }
+
+  claim identical(@receiver, Receiver { ..old @receiver, due: @receiver.due })
+  claim (old self).is_fresh()
+    or (@receiver.due == old @receiver.due and @protection == old @protection)
 
   bundle = bundles.open(packet) else fail :damaged
   own = bundle.turn(0)
@@ -69,14 +93,21 @@ pub simd fn Player.offer(edit self, packet: [u8]) -> Size fails OfferRefusal {
   if ahead < 0 { fail :late(-ahead) }
   if @held[place_of(own.number)].mark == :arrived { fail :repeat }
 
+  prove ahead == @blocks_before(packet) and place_of(own.number) == (due + ahead) % held_turns
   @protection = bundle.protection
   @receiver.due = due
   @held[place_of(own.number)] = Held(:arrived, own, @feed())
 
   // A turn that has gone is left out, since its place now belongs to one that's to come.
   for age in 1..min(bundle.carried, ahead) + 1 {
+    invariant every i in 0..held_turns {
+      @held_at(i)
+        == if i > ahead - age { (old self).held_with(packet, i) } else { (old self).held_at(i) }
+    }
+
     turn = bundle.turn(age)
     place = place_of(turn.number)
+    prove place == (due + ahead - age) % held_turns
     if @held[place].mark == :concealed { @held[place] = Held(:repaired, turn, @feed()) }
   }
 
@@ -97,6 +128,15 @@ pub simd fn Player.take_block(edit self) -> (Block, Mark) {
   claim never frees
   claim terminates
 
+  // It plays what's held for this turn, and then moves on by exactly one.
+  claim result.1 == (old self).held_at(0).mark
+  claim @receiver.did_play_held(old @receiver, (old self).held_at(0), result.0)
+  claim @feed() == (old self).feed() and @protection == old @protection
+  claim if old @receiver.due is some(due) { @receiver.due == due +% 1 }
+  claim every ahead in 0..32 {
+    @held_at(ahead) == if ahead < 31 { (old self).held_at(ahead + 1) } else { Held {} }
+  }
+
   due = @receiver.due else return (@receiver.conceal(), :concealed)
   turn = replace(edit @held[place_of(due)], Held {})
   if turn.mark == :concealed { return (@receiver.conceal(), :concealed) }
@@ -108,6 +148,7 @@ pub simd fn Player.take_block(edit self) -> (Block, Mark) {
 pub fn Player.restart(edit self) {
   claim never allocates
   claim never frees
+  claim @is_fresh() and identical(@receiver, Receiver { ..old @receiver, due: none })
 
   @receiver.restart()
   self = Player { receiver: @receiver }
