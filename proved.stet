@@ -1,8 +1,12 @@
 // Laws about several calls. This file is only here for its proofs, and users can't import it.
+
+part proved_repairs
+
+import ./codec/bundles { Protection }
 import ./codec/differences
 import ./codec/packets
 import ./codec/filters { Block, Merger, Splitter }
-import ./earpiece { BadLink, Receiver, Refusal, Sender }
+import ./earpiece { BadLink, Held, Mark, Player, Receiver, Refusal, Sender, own_turn }
 
 // New filters give back any sound exactly, after 24 samples of silence. This returns the last
 // block.
