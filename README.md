@@ -4,7 +4,8 @@ four bands by short integer filters, and each band is coded as differences with 
 itself. A packet holds 32 samples of every feed, and shares its bits among feeds and bands by recent
 need.
 
-**The delay is always 56 samples,** or 1.17 ms at 48 kHz: 32 to fill a block and 24 in the filters.
+**A plain link's delay is always 56 samples,** or 1.17 ms at 48 kHz: 32 to fill a block and 24 in the
+filters. A protected link adds a fixed cushion, to ride out lost, late and shuffled packets.
 Your sound cards and your link add their own.
 
 ## Using it
@@ -42,8 +43,7 @@ fn main() {
   `is_active` gives what was last set, at once.
 - **Turns.** The first packet that a receiver plays fixes the turn of every later one. It refuses a
   packet that's `:late` or `:early`, and you can offer one that's a few turns early again in its
-  turn. To ride out jitter, hold the first packet back for a turn or two. Both ends need the same
-  sample clock.
+  turn. To ride out jitter, protect the link. Both ends need the same sample clock.
 - **Restarting.** When the sender has been restarted, call `receiver.restart()`. Your program has to
   send that news itself, since a new sender's packets just look late or early, by up to 22 seconds.
   Don't restart because of silence or late packets: if the link has fallen behind, its lag would
@@ -51,13 +51,83 @@ fn main() {
 
 The packet's format is at the top of codec/packets.stet.
 
+## Protecting a link
+On a plain link, each packet that's lost or late is a click. A protected link has a **cushion** of 1
+to 8 turns, which is how long a packet may take to catch up. It also has a **repair** of 0 to 3, and
+no more than the cushion, which is how many earlier turns each packet carries again. Its belt packs
+need a `Player`, since a `Receiver` refuses its packets as damaged. A player plays plain links too.
+
+```stet
+import church/earpiece { Player, Sender }
+
+fn main() {
+  // This has the sound of a plain link of (200 - 8) / 2 = 96 bytes.
+  var sender = Sender.protected(200, [6, 4, 4], cushion: 2, repair: 1), packet = [u8(0); 200]
+  var player = Player(0)
+
+  for turn in 0..6 {
+    sender.encode([[1000; 32], [0; 32], [0; 32]], edit packet)
+
+    // Offer packets as they come, in any order and number. Here, one is lost.
+    if turn != 2 { _ = player.offer(packet) catch _ {} }
+
+    // Take one block in every turn. It's marked as arrived, repaired or concealed.
+    (block, mark) = player.take_block()
+    Console.print("{block[31]} {mark}")
+  }
+}
+```
+
+**Choosing a repair.** Take the longest run of lost packets that you want to hide. To keep a plain
+link's sound, multiply its size by the repair plus 1, and add 8. For one of 96 bytes:
+
+| Repair | Bytes | Mbit/s | A click, if 1% are lost at random |
+|-|-|-|-|
+| 0 | 104 | 1.25 | 15 times a second |
+| 1 | 200 | 2.40 | every 7 seconds |
+| 2 | 296 | 3.55 | every 11 minutes |
+| 3 | 392 | 4.70 | every 19 hours |
+
+Those rates are worked out, and a real radio loses packets in bursts. So count the concealed blocks
+in a rehearsal. If you keep the size as it is, repair costs clarity, but never a guarantee.
+
+**Choosing a cushion.** Take the repair, and add the most turns that a packet comes late. Each turn
+costs 32 samples, or 0.67 ms. `sender.delay()` gives the total, and so does `player.delay()` once it
+has accepted a packet.
+
+| Cushion | 1 | 2 | 3 | 4 | 5 | 6 | 7 | 8 |
+|-|-|-|-|-|-|-|-|-|
+| Delay in samples | 88 | 120 | 152 | 184 | 216 | 248 | 280 | 312 |
+| In ms | 1.83 | 2.50 | 3.17 | 3.83 | 4.50 | 5.17 | 5.83 | 6.50 |
+
+**Trimming the clock.** A player never skips or repeats a turn, so its host has to keep pace with the
+desk. Clocks that differ by 100 parts in a million drift a turn apart every 7 seconds. `offer` answers
+with how many blocks will come before the packet's own, from 0 to 31. Watch the highest answer in
+each second, since packets that were held up give lower ones.
+- If it's the cushion, leave the clock alone.
+- If it's above, the belt pack is behind, so speed its sample clock up a little. Past 31, packets are
+  refused as `:early`.
+- If it's below, the belt pack is ahead and using up its cushion, so slow the clock a little. Under 0,
+  packets are refused as `:late`. A link that has fallen behind looks the same, so if the answers drop
+  by several turns at once, mend the link. Following it would leave its lag in the singer's ears.
+
+The first packet that a player accepts fixes its turns. If that one was held up, all the sound is that
+much later than `delay()` says. The answers are then above the cushion, and trimming takes the lag out.
+
+**Restarting.** Call `player.restart()` when the sender has been restarted, as for a receiver. It also
+forgets the cushion, the repair and all that's held. Until then, a new sender's packets are refused as
+`:another_link` only if its cushion or repair differs. Otherwise they're taken for the old sender's.
+
+A protected packet's format is at the top of codec/bundles.stet.
+
 ## The demo and the benchmark
     stet build demo/main.stet -o tmp/demo && tmp/demo
     stet build bench/main.stet -o tmp/bench && tmp/bench 60
 
-The demo sends four mixes of a made-up band, and prints each one's delay, bits and noise. The
-benchmark times 60 seconds of sound. On one core of a Xeon server, eight feeds took about 4 µs to
-send and 0.2 µs each to play, out of the 667 µs that a packet lasts.
+The demo sends four mixes of a made-up band, and prints each one's delay, bits and noise. It then
+compares a plain and a protected link on a radio that loses and shuffles packets. The benchmark times
+60 seconds of sound on both. On one core of a Xeon server, eight feeds took about 4 µs to send and
+0.2 µs each to play, or 0.3 µs with a repair of 1, out of the 667 µs that a packet lasts.
 
 ## Limits
 These are the worst cases that have been measured, with one feed alone at exactly its guarantee.
@@ -85,7 +155,7 @@ multiple of the sound's peak, for peaks from 100 to 10,000:
 Mutes and unmutes, tried at 3 to 6 bits, have stayed within the figures for no loss.
 
 ## What's proved
-The laws about several calls are in proved.stet, and call the real `encode` and `decode`.
+The laws about several calls are in proved.stet and proved_repairs.stet, and call the real functions.
 
 **Packets**
 - A link is accepted exactly when it's within the limits above and its guarantees fit together.
@@ -110,10 +180,24 @@ The laws about several calls are in proved.stet, and call the real `encode` and 
   and `restart` forgets the turn and nothing else.
 - A refusal that says `:early` or `:late` is right about which, and by how many turns, as far as
   16-bit packet numbers can tell.
-- A new or restarted receiver can join any of a sender's feeds at any time. It then plays every packet
-  that arrives in its turn, through any losses, mutes and restarts of its own.
+- A new or restarted receiver can join any feed of a plain link at any time. It then plays every
+  packet that arrives in its turn, through any losses, mutes and restarts of its own.
 
-**Delay**
+**Protected links**
+- A protected link is accepted exactly when its feeds, cushion and repair are in range and every turn
+  that a packet carries has room for the guarantees. A refusal for size gives the smallest that would do.
+- What's said above of bits and fades holds for each packet's own turn. A packet also carries exact
+  copies of the `repair` turns before it, except any before the first. No receiver plays it.
+- Both ends report a delay of 56 samples, and 32 for each turn of cushion.
+- A player refuses a packet for the first of these that applies, and otherwise accepts it: damaged, no
+  such feed, another link, early or late, a repeat. A refused packet changes nothing.
+- However a sender's packets are lost, repeated or shuffled, the first that a new or restarted player
+  is offered fixes every block's turn, and each answer is right. A block is decoded from its own turn,
+  by a receiver's rule, if any accepted packet carried that turn, and is otherwise concealed. Its mark
+  says which. This takes every packet to be within 32,767 turns (22 s) of the next block's.
+- `restart` leaves a player as a new one, apart from the sound that's dying away.
+
+**Delay, on a plain link**
 - The filters give back any sound exactly, 24 samples later, for as long as they run.
 - So do `encode` and `decode` together, for a feed that's guaranteed 15 bits, is never muted, stays
   between -800 and 800 and loses no packet, however loud the other feeds are.
@@ -124,7 +208,7 @@ The laws about several calls are in proved.stet, and call the real `encode` and 
 - These take each packet to arrive in the turn that it's sent, or not at all. However late the first
   packet is that a new or restarted receiver plays, all of its sound is that much later.
 
-**Healing**
+**Healing, on a plain link**
 - Whatever a receiver has lost or played before, from the 14th packet in a row that it plays (under
   10 ms), its sound is within 16 of what it would have been, out of 32,767.
 - From the 14th turn in a row that's lost, or in which its muted feed has no bits, its sound is
@@ -133,7 +217,8 @@ The laws about several calls are in proved.stet, and call the real `encode` and 
 **Safety**
 - `clip` and the last step of the merge give the nearest 16-bit sample, and no sum on the way
   overflows. That a difference beyond a band's codes gets the nearest one is only tested.
-- `encode`, `decode`, `conceal`, `set_active`, `restart` and `clip` never allocate.
+- `encode`, `decode`, `conceal`, `offer`, `take_block`, `set_active`, `restart` and `clip` never
+  allocate.
 - No sound and no packet can make either end panic.
 
 ## What's only tested
@@ -141,6 +226,11 @@ The laws about several calls are in proved.stet, and call the real `encode` and 
   up to 255 feeds or 400 packets, through mutes, losses, damage, late joins and restarts. That
   covers the choice of modes and steps, the sums that turn a difference into a code and back, how a
   feed's bits are split among its bands, and which refusals say `:damaged` or `:no_such_feed`.
+- A protected link's turns and reported bits are those of the smaller plain link, through mutes.
+- A player's sound is a receiver's on that plain link, a cushion later, with just the concealed turns
+  lost. So it has that delay, and heals in the same way. Its answers, marks and sound match a plain
+  version (tests/plain_protection.tests), through strays, forged packets and restarts.
+- A cushion that's chosen as above hides every run of losses that the repair spans.
 - Loud or coarsely coded feeds also match what was sent best at a delay of 24 samples.
 - At any bits, a sample that's coded past a rail is heard as that rail. Overdriven tones and square
   waves keep their sign at the rails from 3 bits up, and the tests' noise at the rails from 4.
@@ -151,9 +241,10 @@ The laws about several calls are in proved.stet, and call the real `encode` and 
   test/every_pitch.stet tries each whole pitch from 20 Hz up, with a sample of bits, losses, and
   peaks from 100 to 10,000. On the faintest tones, rounding alone can pass that. So can harsher
   sound (see Limits).
-- The checksum catches a packet that's cut short or has a flipped bit.
+- The checksum catches a packet that's cut short or has a flipped bit, on either kind of link.
 
-All the test sounds are synthetic. Nobody has yet listened to it on a stage.
+All the test sounds are synthetic. Nobody has yet listened to it on a stage, or trimmed a real clock
+by its answers.
 
 ## What's checked at run time
 Passing a sender a feed that it doesn't have, the wrong number of blocks or a buffer of the wrong
