@@ -100,6 +100,7 @@ pub simd fn Player.offer(edit self, packet: [u8]) -> Size fails OfferRefusal {
 
   // A turn that has gone is left out, since its place now belongs to one that's to come.
   for age in 1..min(bundle.carried, ahead) + 1 {
+    // The packet has been taken in from its own turn back to this one.
     invariant every i in 0..held_turns {
       @held_at(i)
         == if i > ahead - age { (old self).held_with(packet, i) } else { (old self).held_at(i) }

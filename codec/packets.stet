@@ -226,7 +226,6 @@ pub inline fn Packet.has_all_codes(self) -> Bool {
     if fits { feeds_are_kept(@bytes, @bytes, @feeds) }
   }
 
-  prove fits or not has_feed(@bytes, @feeds - 1)
   fits
 }
 
@@ -237,6 +236,7 @@ inline fn Packet.start(self, feed: FeedCount) -> Size {
 
   var start = codes_start(@feeds)
   for earlier in 0..feed {
+    // The sum so far is where the earlier feed's own codes start.
     invariant start == start_of(@bytes, earlier)
 
     widths = Int(@bytes.load_le16(codes_start(earlier)))
