@@ -1,10 +1,7 @@
 # Notes
 
 ## Open questions
-- **Should a player notice a packet that's 44 seconds out of turn?** Early and late are counted as
-  they always were, by 16-bit numbers. So a packet that's held up for a whole wrap of them is taken
-  for a new one, and so is one from a restarted sender whose number happens to fit. Either is played
-  in another turn, against rule 9. For now, the host has to keep both from the player.
+None.
 
 ## Rules that must always hold
 1. Every singer hears their mix the same exact number of samples late, and that never changes.
@@ -20,7 +17,11 @@
 7. No sound and no packet, however damaged, crashes either end.
 8. A mute or an unmute fades, and never makes what's coded louder than what was put in.
 9. A player plays a turn as if nothing was lost whenever it accepted any packet that carries it in
-   time, and never plays it in another turn.
+   time, and never plays it in another turn. Packet numbers have 16 bits, so it's the host's job to
+   keep from it any packet that's 22 seconds or more out of turn, and to restart it for a new sender.
+10. A change of guarantee that's refused, or that sets the value a feed already has, leaves every
+    later packet as it would have been.
+11. A change of guarantee never interrupts anyone's sound.
 
 ## Other rules
 - Samples are 16-bit, and the coder is tuned for 48 kHz.
@@ -47,6 +48,16 @@
 - A packet doesn't say which run of the sender made it. The host sends that.
 - Packet numbers wrap after 65,536, so one that's half of that or more ahead counts as late. One
   that's more than half of it late counts as early, and one that's all of it late (44 s) is played.
+
+### Changing a guarantee
+- One feed's guarantee can be set before any packet, on either kind of link. It's reported at once,
+  and the last value that was accepted applies from the next turn, even in the middle of a fade. The
+  earlier turns that a packet carries stay as they were sent.
+- A value outside 3 to 15 is refused first, with the feed and the range.
+- A change is also refused if the guarantees would no longer fit in a turn, since that would break
+  rule 2 or 3. The refusal gives the smallest packet that would do. No other feed is lowered for it.
+- A muted feed's guarantee counts towards that, since the feed can be brought back at any time.
+  Setting it doesn't bring the feed back or move its fade.
 
 ### Protected links
 - A cushion is 1 to 8 turns, and a repair is 0 to 3 packets and no more than the cushion. They're
