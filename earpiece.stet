@@ -10,7 +10,7 @@ must not panic
 
 part player, ends, holding
 
-import ./codec/budget { Share }
+import ./codec/budget { FeedBytes, Share }
 import ./codec/bundles { Bundler, Protection }
 import ./codec/differences { Codes, Predictor, Setup, Survey }
 import ./codec/fades { Fader }
@@ -41,6 +41,7 @@ pub const max_bits = differences.max_width
 
 pub type Block = filters.Block
 
+// Why a link couldn't be made, or a guarantee couldn't be changed.
 pub type BadLink =
   | too_many_feeds
   | bad_guarantee(Size)  // The feed that has it.
@@ -190,11 +191,16 @@ fn shares_for(guaranteed_bits: [Int]) -> List<Share> fails BadLink {
       3 <= guaranteed_bits[i] <= 15 and shares[i].guarantee == 4 * guaranteed_bits[i]
     }
 
-    if not (min_bits <= bits <= max_bits) { fail :bad_guarantee(feed) }
-    shares.push(Share(bits * block_size / 8))
+    shares.push(Share(guaranteed_bytes(feed, bits)))
   }
 
   shares
+}
+
+// The bytes in each turn that a guarantee of so many bits a sample takes.
+fn guaranteed_bytes(feed: Size, bits: Int) -> FeedBytes fails BadLink {
+  if not (min_bits <= bits <= max_bits) { fail :bad_guarantee(feed) }
+  bits * block_size / 8
 }
 
 // The size of a plain packet that has just the guarantees.
@@ -245,6 +251,24 @@ pub fn Sender.bits_guaranteed(self, feed: Size) -> Int {
   require feed < @feed_count()
 
   8 * @shares[feed].guarantee
+}
+
+// Sets the fewest bits for each sample that a feed may get, from the next turn on. It's refused if
+// the link couldn't have been made with that guarantee, so lower one feed before raising another.
+pub fn Sender.set_guarantee(edit self, feed: Size, bits: Int) fails BadLink {
+  require feed < @feed_count()
+  claim never allocates
+  claim never frees
+
+  guarantee = guaranteed_bytes(feed, bits)
+
+  // Muted feeds count too, since they can be brought back at any time.
+  turn_size = smallest_turn(@shares) - @shares[feed].guarantee + guarantee
+  needed = @bundler?.protection.packet_size(turn_size) else turn_size
+  if @packet_size < needed { fail :packet_too_small(needed) }
+
+  // The feed keeps its needs, which a new Share would forget.
+  @shares[feed].guarantee = guarantee
 }
 
 // Whether two senders have the same packet size, cushion, repair, feeds and guarantees.

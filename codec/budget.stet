@@ -24,7 +24,7 @@ const weights: [Need; band_count] = [7, 4, 0, 0]
 
 // One feed's part of the budget. A feed is sharing unless it has faded out.
 pub type Share {
-  pub readonly guarantee: FeedBytes,
+  pub guarantee: FeedBytes,
   pub is_sharing: Bool = true,
   needs: [Need; band_count] = [0; band_count],
   pub readonly widths: Widths = [0; band_count],
