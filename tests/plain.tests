@@ -192,11 +192,17 @@ pub fn packets_with_bits(active: [Bool]) -> List<Bool> {
   List.filled_by(active.size, n => active[n] or fading[n] or (n > 0 and fading[n - 1]))
 }
 
-// Sends whole recordings of 32 samples for each packet. `is_active` is given a packet's number and
-// a feed. It returns the packets, and what each feed's listener hears if none is lost.
+// Whether packets of this size can have these guarantees.
+pub fn allows(size: Size, guaranteed_bits: [Int]) -> Bool {
+  guaranteed_bits.all(bits => bits is 3..=15)
+    and 7 + 5 * guaranteed_bits.size + 4 * guaranteed_bits.sum() <= size
+}
+
+// Sends whole recordings of 32 samples for each packet. Both closures are given a packet's number
+// and a feed. It returns the packets, and what each feed's listener hears if none is lost.
 pub fn send(
   size: Size,
-  guaranteed_bits: [Int],
+  guaranteed_bits: fn(Int, Int) -> Int,
   feeds: [List<Int>],
   is_active: fn(Int, Int) -> Bool,
 ) -> (List<List<u8>>, List<List<Int>>) {
@@ -221,7 +227,7 @@ pub fn send(
       needs[band] = next_need(needs[band], peaks[band], band % 4)
     }
 
-    guarantees = guaranteed_bits.map(bits => 4 * bits)
+    guarantees = List.filled_by(feeds.size, feed => 4 * guaranteed_bits(number, feed))
     sharing = has_bits.map(by_packet => by_packet[number])
     given = widths(needs, guarantees, sharing, size - 7 - 5 * feeds.size)
     var parts = feeds.map(_ => Part { widths: [], octaves: [], modes: [], codes: [] })

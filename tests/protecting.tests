@@ -37,25 +37,46 @@ type Feeds = List<(Sound, Bits)> where it.size <= 4
 type Cushion = Int where 1 <= it <= 8
 type Repair = Int where 0 <= it <= 3
 
-test "a protected link sends a smaller plain link's packets and bits, through any mutes" (
+// A feed, and a guarantee that may not fit.
+type Change = (u8, Bits)
+
+fn ask(edit sender: Sender, feed: Size, bits: Int) -> BadLink? {
+  sender.set_guarantee(feed, bits) catch reason { return reason }
+  none
+}
+
+test "a protected link sends a smaller plain link's packets and bits, through mutes and changes" (
   feeds: Feeds,
   spare: u8,
   cushion: Cushion,
   most_repair: Repair,
-  turns: List<[Bool; 4]>,
+  turns: List<([Bool; 4], List<Change>)>,
 ) {
   repair = min(most_repair, cushion)
-  bits = feeds.map(((_, bits)) => Int(bits))
+  var bits = feeds.map(((_, bits)) => Int(bits))
   size = 8 + (repair + 1) * (7 + 5 * bits.size + 4 * bits.sum()) + spare
   recordings = feeds.map(((sound, _)) => sounds.blocks(sound, turns.size))
   var sender = Sender.protected(size, bits, cushion, repair)
   var plain = Sender((size - 8) / (repair + 1), bits)
   var sent = List.filled(turns.size, List.filled(size, u8(0xff)))
   var sent_plain = List.filled(turns.size, List.filled(plain.packet_size, u8(0)))
-  for turn, active in turns {
+  for turn, (active, changes) in turns {
     for feed in 0..feeds.size {
       sender.set_active(feed, active[feed])
       plain.set_active(feed, active[feed])
+    }
+
+    if not feeds.is_empty() {
+      for (named, wanted) in changes {
+        feed = Int(named) % feeds.size
+        answer = ask(edit sender, feed, wanted)
+        if ask(edit plain, feed, wanted) is :packet_too_small(needed) {
+          expect answer == BadLink.packet_too_small(8 + (repair + 1) * needed)
+        } else {
+          expect answer is none
+          bits[feed] = wanted
+        }
+      }
     }
 
     blocks = recordings.map(recording => recording[turn])

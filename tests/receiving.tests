@@ -35,8 +35,12 @@ test "what's heard matches the plain version" (feeds: Feeds, spare: u8, seed: u8
   bits = feeds.map(((_, bits)) => Int(bits))
   size = 7 + 5 * bits.size + 4 * bits.sum() + spare
   recordings = List.filled_by(feeds.size, feed => sounds.blocks(feeds[feed].0, 6, feed + seed))
-  (_, expected) =
-    plain.send(size, bits, recordings.map(blocks => sounds.joined(blocks)), (_, _) => true)
+  (_, expected) = plain.send(
+    size,
+    (_, feed) => bits[feed],
+    recordings.map(blocks => sounds.joined(blocks)),
+    (_, _) => true,
+  )
   packets = send(size, bits, recordings)
   for feed in 0..feeds.size { expect hear(feed, packets) == expected[feed] }
 }
@@ -119,7 +123,7 @@ test "at any bits, a sum that passes a rail is heard as that rail" {
 test "packets of 1 or 2 bits a sample, as an older sender makes, are still played" {
   bits = each(1, 2)
   sound = sounds.joined(sounds.blocks(each(Sound.all), 40))
-  (packets, expected) = plain.send(12 + 4 * bits, [bits], [sound], (_, _) => true)
+  (packets, expected) = plain.send(12 + 4 * bits, (_, _) => bits, [sound], (_, _) => true)
   var receiver = Receiver(0)
   expect sounds.joined(packets.map(packet => receiver.decode(packet))) == expected[0]
 }

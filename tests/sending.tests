@@ -14,8 +14,12 @@ test "packets match the plain version" (feeds: Feeds, spare: u8, seed: u8) {
   bits = feeds.map(((_, bits)) => Int(bits))
   size = smallest_packet(bits) + spare
   recordings = List.filled_by(feeds.size, feed => sounds.blocks(feeds[feed].0, 6, feed + seed))
-  (expected, _) =
-    plain.send(size, bits, recordings.map(blocks => sounds.joined(blocks)), (_, _) => true)
+  (expected, _) = plain.send(
+    size,
+    (_, feed) => bits[feed],
+    recordings.map(blocks => sounds.joined(blocks)),
+    (_, _) => true,
+  )
   var sender = Sender(size, bits), packet = List.filled(size, u8(0xff))
   for number in 0..6 {
     sender.encode(recordings.map(blocks => blocks[number]), edit packet)

@@ -1,4 +1,5 @@
-// Compares both ends with the plain version, through mutes, losses, late joins and restarts.
+// Compares both ends with the plain version, through mutes, changes of guarantee, losses, late
+// joins and restarts.
 import earpiece { Block, Receiver, Sender }
 import random
 import ./plain { Listener, Verdict }
@@ -44,35 +45,67 @@ fn Twins.expect_same_sound(self) { expect sounds.joined(@heard) == @model.heard(
 
 type Bits = Int where 3 <= it <= 15
 
+// A feed, and a guarantee that may be out of range or not fit.
+type Change = (u8, Asked)
+type Asked = Int where 2 <= it <= 16
+
+// Asks a real sender for a change, and makes it in `bits` too if the plain version allows it.
+fn ask(edit sender: Sender, edit bits: List<Int>, change: Change) {
+  feed = Int(change.0) % bits.size
+  var wanted = copy bits
+  wanted[feed] = change.1
+  if plain.allows(sender.packet_size, wanted) {
+    sender.set_guarantee(feed, change.1)
+    bits = wanted
+  } else if change.1 is 3..=15 {
+    needed = 7 + 5 * wanted.size + 4 * wanted.sum()
+    expect sender.set_guarantee(feed, change.1) fails :packet_too_small(size) and size == needed
+  } else {
+    expect sender.set_guarantee(feed, change.1) fails :bad_guarantee(named) and named == feed
+  }
+
+  expect sender.bits_guaranteed(feed) == 32 * bits[feed]
+}
+
 // Returns a real sender's packets, once they've been compared with the plain version's.
 fn send(
   feeds: [(Sound, Bits)],
   spare: Size,
   turns: Size,
   is_active: fn(Int, Int) -> Bool,
+  changes_before: fn(Int) -> List<Change>,
 ) -> List<List<u8>> {
-  bits = feeds.map(((_, bits)) => Int(bits))
+  var bits = feeds.map(((_, bits)) => Int(bits)), bits_by_turn = List<List<Int>>()
   size = 7 + 5 * bits.size + 4 * bits.sum() + spare
   recordings = List.filled_by(feeds.size, feed => sounds.blocks(feeds[feed].0, turns, feed + spare))
   var sender = Sender(size, bits), packets = List.filled(turns, List.filled(size, u8(0xff)))
   for turn, edit packet in packets {
     for feed in 0..feeds.size { sender.set_active(feed, is_active(turn, feed)) }
+    for change in changes_before(turn) { ask(edit sender, edit bits, change) }
+    bits_by_turn.push(bits)
     sender.encode(recordings.map(blocks => blocks[turn]), edit packet)
   }
 
-  (expected, _) = plain.send(size, bits, recordings.map(blocks => sounds.joined(blocks)), is_active)
+  samples = recordings.map(blocks => sounds.joined(blocks))
+  (expected, _) = plain.send(size, (turn, feed) => bits_by_turn[turn][feed], samples, is_active)
   expect packets == expected
   packets
 }
 
 // What can go wrong in one turn. A stray is another turn's packet.
 type Mishap = lost | flipped(u16) | cut(u8) | stray(u8) | restarted_on(u8)
-data Turn { muted: [Bool; 6], mishap: Mishap? }
+data Turn { muted: [Bool; 6], changes: List<Change>, mishap: Mishap? }
 type Turns = List<Turn> where it.size <= 24
 type Feeds = List<(Sound, Bits)> where 1 <= it.size <= 6
 
 test "any session matches the plain version" (feeds: Feeds, spare: u8, turns: Turns) {
-  packets = send(feeds, spare, turns.size, (turn, feed) => not turns[turn].muted[feed])
+  packets = send(
+    feeds,
+    spare,
+    turns.size,
+    (turn, feed) => not turns[turn].muted[feed],
+    turn => turns[turn].changes,
+  )
 
   // The last of these listens to a feed that the link doesn't have.
   for feed in 0..=feeds.size {
@@ -103,7 +136,7 @@ test "long and wide sessions match the plain version, through mutes, losses and 
   (feed_count, turns) = each((2, 400), (9, 60), (40, 12))
   var rng = random.new(feed_count)
   feeds = List.filled_by(feed_count, feed => (Sound.all[(feed + 3) % 9], Bits(rng.between(3, 8))))
-  packets = send(feeds, 2 * feed_count, turns, (turn, feed) => (turn + 7 * feed) % 50 < 35)
+  packets = send(feeds, 2 * feed_count, turns, (turn, feed) => (turn + 7 * feed) % 50 < 35, _ => [])
   for feed in 0..feed_count {
     var twins = Twins(feed)
     joined = rng.below(turns / 3)
@@ -117,10 +150,32 @@ test "long and wide sessions match the plain version, through mutes, losses and 
   }
 }
 
+// Some of these sounds come and go, so a change that forgot a feed's needs would show.
+test "a long session with changes before most packets matches the plain version" {
+  var rng = random.new(each(1, 2))
+  feeds = Sound.all.map(sound => (sound, Bits(4)))
+  packets = send(
+    feeds,
+    90,
+    60,
+    (turn, feed) => (turn + 7 * feed) % 50 < 35,
+    _ => List.filled_by(rng.below(4), _ => (u8(rng.below(9)), Asked(rng.between(2, 16)))),
+  )
+
+  for feed in 0..feeds.size {
+    var twins = Twins(feed)
+    for packet in packets {
+      twins.play(if rng.chance(0.15) { List<u8>() } else { packet })
+    }
+
+    twins.expect_same_sound()
+  }
+}
+
 test "the most feeds that a link can have match the plain version" {
   set_time_limit(120s)
   feeds = List.filled_by(255, feed => (Sound.all[feed % 9], Bits(3)))
-  packets = send(feeds, 20, 4, (turn, feed) => (turn + feed) % 40 != 0)
+  packets = send(feeds, 20, 4, (turn, feed) => (turn + feed) % 40 != 0, _ => [])
   for feed in [0, 39, 127, 128, 254] {
     var twins = Twins(feed)
     for packet in [packets[0], packets[1], [], packets[3]] { twins.play(packet) }
