@@ -256,9 +256,30 @@ pub fn Sender.bits_guaranteed(self, feed: Size) -> Int {
 // Sets the fewest bits for each sample that a feed may get, from the next turn on. It's refused if
 // the link couldn't have been made with that guarantee, so lower one feed before raising another.
 pub fn Sender.set_guarantee(edit self, feed: Size, bits: Int) fails BadLink {
+  spec smallest = (old self).smallest_packet_with(feed, bits)
+
   require feed < @feed_count()
   claim never allocates
   claim never frees
+  claim succeeds == (3 <= bits <= 15 and smallest <= @packet_size)
+  claim if fails reason {
+    if 3 <= bits <= 15 {
+      reason is :packet_too_small(size) and size == smallest
+    } else {
+      reason == :bad_guarantee(feed)
+    }
+  }
+
+  claim if succeeds { @bits_guaranteed(feed) == block_size * bits }
+  claim every other in 0..@feed_count() {
+    other == feed or @bits_guaranteed(other) == (old self).bits_guaranteed(other)
+  }
+
+  // It touches no sound, fade or need, and takes no turn, so nobody's sound is interrupted.
+  claim @carries_on_from(old self)
+  claim if fails or block_size * bits == (old self).bits_guaranteed(feed) {
+    identical(self, old self)
+  }
 
   guarantee = guaranteed_bytes(feed, bits)
 

@@ -63,6 +63,24 @@ internal spec fn Sender.did_send(
     and now.predictor.did_encode(before.predictor, setup, now.bands, codes)
 }
 
+// The smallest packet that this link could have, if one feed had another guarantee.
+spec fn Sender.smallest_packet_with(self, feed: Size, bits: Int) -> Int {
+  require feed < @feed_count()
+
+  others = @shares.sum(share => share.guarantee) - @shares[feed].guarantee
+  turn_size = 7 + 5 * @feed_count() + others + 4 * bits
+  if @cushion() == 0 { turn_size } else { 8 + (@repair() + 1) * turn_size }
+}
+
+// Whether nothing has changed since `last`, except perhaps the guarantees.
+spec fn Sender.carries_on_from(self, last: Sender) -> Bool {
+  @packet_size == last.packet_size
+    and @feeds == last.feeds
+    and @number == last.number
+    and identical(@bundler, last.bundler)
+    and every feed in 0..@feed_count() { @shares[feed].carries_on_from(last.shares[feed]) }
+}
+
 // Whether nothing has changed since `last`, except perhaps whether the feed is active.
 spec fn Feed.is_switched_from(self, last: Feed) -> Bool {
   var switched = last

@@ -38,12 +38,17 @@ spec fn sample_at(blocks: [Block], at: Int) -> Int {
 }
 
 // What can happen on a link. The first two are turns, with a block for every feed.
-pub type Event = arrives(List<Block>) | lost(List<Block>) | set_active(Size, Bool) | restart
+pub type Event =
+  | arrives(List<Block>)
+  | lost(List<Block>)
+  | set_active(Size, Bool)
+  | set_guarantee(Size, Int)
+  | restart
 
 fn Event.suits(self, feeds: Size) -> Bool {
   match self {
     :arrives(blocks) | :lost(blocks) => blocks.size == feeds
-    :set_active(feed, _) => feed < feeds
+    :set_active(feed, _) | :set_guarantee(feed, _) => feed < feeds
     :restart => true
   }
 }
@@ -74,14 +79,16 @@ pub fn play_all_that_arrives(
         _ = receiver.conceal()
       }
       :set_active(feed, is_active) => sender.set_active(feed, is_active)
+      :set_guarantee(feed, bits) => sender.set_guarantee(feed, bits) catch _ {}
       :restart => receiver.restart()
     }
   }
 }
 
 // However a feed is switched, its level moves by one in each sample, what's coded is never louder
-// than what was put in, and it has its guarantee until a packet after it has faded out. The level
-// here is worked out from the calls alone, so this doesn't take the sender's word for it.
+// than what was put in, and it has the last guarantee that was accepted until a packet after it has
+// faded out. The level and the guarantee here are worked out from the calls alone, so this doesn't
+// take the sender's word for them.
 pub fn fades_and_keeps_its_bits(
   guaranteed_bits: [Int],
   cushion: Int,
@@ -100,13 +107,14 @@ pub fn fades_and_keeps_its_bits(
     Sender.protected(packet.size, guaranteed_bits, cushion, repair)
   }
 
+  var guarantee = guaranteed_bits[feed]
   spec var is_active = true
   spec var has_started = false
   spec var level = 256
   spec var was_fading = false
   spec var is_kept = true
   for event in events {
-    invariant is_kept and sender.bits_guaranteed(feed) == 32 * guaranteed_bits[feed]
+    invariant is_kept and sender.bits_guaranteed(feed) == 32 * guarantee
     invariant sender.is_active(feed) == is_active
     invariant sender.state_of(feed).fader.is_at(level, has_started, was_fading)
 
@@ -119,11 +127,7 @@ pub fn fades_and_keeps_its_bits(
         spec bits = 8 * packets.bytes_given(earpiece.own_turn(packet), feed)
         spec is_kept = is_kept
           and is_faded(sender.state_of(feed).splitter, blocks[feed], level, step)
-          and if is_active or is_fading or was_fading {
-            bits >= 32 * guaranteed_bits[feed]
-          } else {
-            bits == 0
-          }
+          and if is_active or is_fading or was_fading { bits >= 32 * guarantee } else { bits == 0 }
 
         spec level = (level + 32 * step).clamp(0, 256)
         spec was_fading = is_fading
@@ -133,6 +137,10 @@ pub fn fades_and_keeps_its_bits(
         sender.set_active(other, is_on)
         spec is_active = if other == feed { is_on } else { is_active }
         spec level = if has_started { level } else if is_active { 256 } else { 0 }
+      }
+      :set_guarantee(other, wanted) => {
+        sender.set_guarantee(other, wanted) catch _ { continue }
+        if other == feed { guarantee = wanted }
       }
       :restart => {}
     }
@@ -218,6 +226,7 @@ pub fn keeps_its_delay(
         spec earlier = sent
       }
       :set_active(other, is_active) => sender.set_active(other, is_active)
+      :set_guarantee(other, bits) => sender.set_guarantee(other, bits) catch _ {}
       :restart => receiver.restart()
     }
   }
@@ -226,26 +235,22 @@ pub fn keeps_its_delay(
 }
 
 // With a guarantee of 15 bits, a feed that stays within 800 of silence is heard exactly, 24 samples
-// later, however loud the others are.
+// later, however loud the others are, and however they're muted or their guarantees are changed.
 pub fn soft_sound_is_exact(
   guaranteed_bits: [Int],
   feed: Size,
   edit packet: [u8],
-  turns: [List<Block>],
+  events: [Event],
 ) -> ProofOnly<Bool> fails BadLink | Refusal {
   require guaranteed_bits.get(feed) == 15
-  require every blocks in turns { blocks.size == guaranteed_bits.size }
-  require every blocks in turns {
-    every t in 0..32 { -800 <= blocks[feed][t] <= 800 }
-  }
-
+  require every event in events { event.suits(guaranteed_bits.size) and event.spares(feed) }
   claim if succeeds { result }
 
   var sender = Sender(packet.size, guaranteed_bits), receiver = Receiver(feed)
   spec var ideal = Merger()
   spec var earlier = [i16(0); 32]
   spec var is_exact = true
-  for blocks in turns {
+  for event in events {
     spec state = sender.state_of(feed)
 
     invariant sender.is_active(feed) and sender.bits_guaranteed(feed) == 32 * 15
@@ -258,6 +263,13 @@ pub fn soft_sound_is_exact(
 
     // Nothing has been lost, so the real merger is as good as one that was given the bands uncoded.
     invariant filters.are_in_step(state.splitter, ideal) and receiver.filters().is_near(ideal, 0, 2)
+
+    if event is :set_active(other, is_active) { sender.set_active(other, is_active) }
+    if event is :set_guarantee(other, bits) {
+      sender.set_guarantee(other, bits) catch _ {}
+    }
+
+    :arrives(blocks) = event else continue
 
     spec last = sender.state_of(feed)
     spec last_receiver = receiver
@@ -305,6 +317,15 @@ pub fn soft_sound_is_exact(
   }
 
   proof_only(is_exact)
+}
+
+// Whether it's a turn that arrives with soft sound for the feed, or a change to another feed.
+fn Event.spares(self, feed: Size) -> Bool {
+  match self {
+    :arrives(blocks) => every t in 0..32 { -800 <= blocks[feed][t] <= 800 }
+    :set_active(other, _) | :set_guarantee(other, _) => other != feed
+    :lost(_) | :restart => false
+  }
 }
 
 // Whether each sample that's heard is near the one that was sent 24 before it.

@@ -16,8 +16,8 @@ spec fn is_in_link(sent: [List<u8>], n: Int, link: Protection, feeds: Int) -> Bo
     }
 }
 
-// Through any sound and any mutes, each packet carries its own turn and the `repair` turns before
-// it, except any before the first. This returns them all.
+// Through any sound, mutes and changes of guarantee, each packet carries its own turn and the
+// `repair` turns before it, except any before the first. This returns them all.
 pub fn send_protected(
   guaranteed_bits: [Int],
   link: Protection,
@@ -45,6 +45,7 @@ pub fn send_protected(
         sent.push(copy packet)
       }
       :set_active(feed, is_active) => sender.set_active(feed, is_active)
+      :set_guarantee(feed, bits) => sender.set_guarantee(feed, bits) catch _ {}
       :restart => {}
     }
   }

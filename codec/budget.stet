@@ -59,6 +59,11 @@ spec fn Share.is_like(self, other: Share) -> Bool {
   @guarantee == other.guarantee and @is_sharing == other.is_sharing and @needs == other.needs
 }
 
+// Whether nothing has changed since `last`, except perhaps the guarantee.
+pub spec fn Share.carries_on_from(self, last: Share) -> Bool {
+  self == Share { ..last, guarantee: @guarantee }
+}
+
 spec fn Share.is_full(self) -> Bool { not @is_sharing or @bytes() == max_bytes }
 
 spec fn Share.noise(self, k: Int) -> Int {
