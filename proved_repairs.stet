@@ -59,7 +59,7 @@ pub type Call = offer(Size) | take_block
 // A new or restarted player is offered a sender's packets, in any order and number. The first fixes
 // each block's turn. A block is then that turn's own sound if any accepted packet carried it, and
 // is concealed if none did. The turns here are counted from the calls alone, and don't wrap. This
-// holds until a packet is offered that's too far out of turn for its 16-bit number to tell.
+// holds until a packet is offered that's 22 seconds out of turn, which the host has to prevent.
 pub fn plays_each_turn_in_its_turn(
   sent: [List<u8>],
   link: Protection,
@@ -91,7 +91,7 @@ pub fn plays_each_turn_in_its_turn(
     match call {
       :offer(n) => {
         if not has_joined { (has_joined, next) = (true, n - link.cushion) }
-        if not (-32_768 <= n - next < 32_768) { break }
+        if not (-33_000 < n - next < 33_000) { break }
 
         answer: Size? = player.offer(sent[n]) catch _ { none }
         spec is_kept = is_kept
