@@ -51,6 +51,36 @@ fn main() {
 
 The packet's format is at the top of codec/packets.stet.
 
+## Handing over a solo
+A quiet mix beside loud ones gets only its guarantee. `sender.set_guarantee(feed, bits)` changes one
+before any packet, on a plain or a protected link. Belt packs need no restart, and no word of it.
+**Lower the last soloist first, and then raise the next,** so that the guarantees always fit.
+
+```stet
+import church/earpiece { Sender }
+
+fn main() {
+  // Feed 0 has the first song's solo.
+  var sender = Sender(80, [7, 3, 4]), packet = [u8(0); 80]
+  sender.encode([[100; 32], [100; 32], [30_000; 32]], edit packet)
+
+  // Feed 1 has the next. The other way round, the first call would be refused.
+  sender.set_guarantee(0, 3)
+  sender.set_guarantee(1, 7)
+
+  sender.encode([[100; 32], [100; 32], [30_000; 32]], edit packet)
+  Console.print("{sender.bits_sent(0)} {sender.bits_sent(1)}")  // 96 224
+}
+```
+
+- `bits_guaranteed` gives the new guarantee at once, and it applies from the next turn. If a feed is
+  set several times before then, the last value that was accepted counts.
+- A muted feed can be set, ready for the next song. That doesn't bring it back or move its fade.
+- A change that's refused changes nothing. It fails with `:bad_guarantee(feed)` if it isn't from 3 to
+  15, or else with `:packet_too_small(needed)` if the guarantees wouldn't fit together.
+- Muting a feed makes no room for another's guarantee, since it can be brought back at any time.
+  Lower it as well.
+
 ## Protecting a link
 On a plain link, each packet that's lost or late is a click. A protected link has a **cushion** of 1
 to 8 turns, which is how long a packet may take to catch up. It also has a **repair** of 0 to 3, and
@@ -117,6 +147,8 @@ much later than `delay()` says. The answers are then above the cushion, and trim
 **Restarting.** Call `player.restart()` when the sender has been restarted, as for a receiver. It also
 forgets the cushion, the repair and all that's held. Until then, a new sender's packets are refused as
 `:another_link` only if its cushion or repair differs. Otherwise they're taken for the old sender's.
+Your program also has to keep from a player any packet that's 22 seconds or more out of turn, since
+packet numbers have only 16 bits.
 
 A protected packet's format is at the top of codec/bundles.stet.
 
@@ -173,6 +205,15 @@ The laws about several calls are in proved.stet and proved_repairs.stet, and cal
 - What's coded is never louder than what was put in. How loud it's heard is only tested.
 - Setting a feed to what it already is changes nothing.
 
+**Changing a guarantee, on either kind of link**
+- A change is accepted exactly when it's from 3 to 15 bits and all the guarantees still fit, muted
+  feeds' included. A refusal names the feed that's out of range, or else the smallest size that would do.
+- The new guarantee is reported at once. In every later packet, what's said above of a feed's
+  guarantee holds for the last one that was accepted.
+- A change that's refused, or that sets the value a feed already has, leaves the sender as it was.
+- Any other alters that one guarantee and nothing else in the sender, and takes no turn. What's said
+  here of fades, turns, repair and delay holds through any changes.
+
 **Turns**
 - A receiver plays a packet exactly when it has the right checksum, holds that receiver's feed, and
   is in its turn. Any turn will do for a new or restarted receiver.
@@ -194,13 +235,14 @@ The laws about several calls are in proved.stet and proved_repairs.stet, and cal
 - However a sender's packets are lost, repeated or shuffled, the first that a new or restarted player
   is offered fixes every block's turn, and each answer is right. A block is decoded from its own turn,
   by a receiver's rule, if any accepted packet carried that turn, and is otherwise concealed. Its mark
-  says which. This takes every packet to be within 32,767 turns (22 s) of the next block's.
+  says which. This takes every packet to be less than 22 s (33,000 turns) from the next block's.
 - `restart` leaves a player as a new one, apart from the sound that's dying away.
 
 **Delay, on a plain link**
 - The filters give back any sound exactly, 24 samples later, for as long as they run.
-- So do `encode` and `decode` together, for a feed that's guaranteed 15 bits, is never muted, stays
-  between -800 and 800 and loses no packet, however loud the other feeds are.
+- So do `encode` and `decode` together, for a feed that's guaranteed 15 bits, is never muted or
+  changed, stays between -800 and 800 and loses no packet, however loud the other feeds are and
+  however they're muted or changed.
 - Other sound may lose detail. If its bands were decoded to within some error in three turns running,
   each sample of the third is within 16 times that error of the one that was sent 24 samples before,
   at the level that it had then. That holds before, during and after a fade, and after any losses and
@@ -217,16 +259,18 @@ The laws about several calls are in proved.stet and proved_repairs.stet, and cal
 **Safety**
 - `clip` and the last step of the merge give the nearest 16-bit sample, and no sum on the way
   overflows. That a difference beyond a band's codes gets the nearest one is only tested.
-- `encode`, `decode`, `conceal`, `offer`, `take_block`, `set_active`, `restart` and `clip` never
-  allocate.
+- `encode`, `decode`, `conceal`, `offer`, `take_block`, `set_active`, `set_guarantee`, `restart` and
+  `clip` never allocate.
 - No sound and no packet can make either end panic.
 
 ## What's only tested
 - The packets and the sound that's heard match a plain version of the codec (tests/plain.tests), on
   up to 255 feeds or 400 packets, through mutes, losses, damage, late joins and restarts. That
   covers the choice of modes and steps, the sums that turn a difference into a code and back, how a
-  feed's bits are split among its bands, and which refusals say `:damaged` or `:no_such_feed`.
-- A protected link's turns and reported bits are those of the smaller plain link, through mutes.
+  feed's bits are split among its bands, and which refusals say `:damaged` or `:no_such_feed`. They
+  match through changes of guarantee too, on up to 9 feeds and 60 packets.
+- A protected link's turns and reported bits are those of the smaller plain link, through mutes and
+  changes of guarantee.
 - A player's sound is a receiver's on that plain link, a cushion later, with just the concealed turns
   lost. So it has that delay, and heals in the same way. Its answers, marks and sound match a plain
   version (tests/plain_protection.tests), through strays, forged packets and restarts.
