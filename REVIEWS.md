@@ -1,0 +1,64 @@
+# Reviews
+
+## 2027-01-08, at c712894
+There's one bug, in what README.md tells a host to do. I found none in the package's own answers.
+
+### Bug: a host that trims its clock as README.md says gets clicks, or long silences
+**Input.** `Sender.protected(296, [15], cushion: 1, repair: 1)` sends a steady 500 to `Player(0)` for
+900,000 turns (10 minutes). Packets 50, 150, 250 and so on are lost, and none is held up, so that's
+the cushion that "Choosing a cushion" gives. The belt pack's clock is 100 parts in a million (ppm)
+fast, which is README.md's own figure. Packet t is offered at time t. The first block is taken at
+time 0.5, and each next one 1 - (100 - trim) / 1,000,000 later.
+
+The host follows "Trimming the clock". After every 1,500 turns, it compares that second's highest
+answer with the cushion, and counts `:late` as below and `:early` as above. "Slow the clock a little"
+and "leave the clock alone" can be read in two ways, so I tried both:
+
+- **A.** The trim goes up by 20 if the answer is below, down by 20 if it's above, and otherwise stays.
+- **B.** The trim is 200 if the answer is below, -200 if it's above, and otherwise 0.
+
+**The right answer.** No block is concealed once the sound has started. Every loss is a single packet,
+and README.md says that "a cushion that's chosen as above hides every run of losses that the repair
+spans". It gives this trimming as the way to keep pace with the desk.
+
+**What happened.** These are the blocks that were concealed, with 9,000 packets lost:
+
+| Host | Cushion 1 | Cushion 2 | Cushion 8 |
+|-|-|-|-|
+| Either, with clocks that agree | 0 | 0 | 0 |
+| A | 347,468, with 43 s of unbroken silence | 275,754, with 41 s | 17,632, with 12 s |
+| B | 7,907, or 13 clicks a second | 0 | 0 |
+
+At cushion 1, A also falls silent with steps of 1, 5, 50, 200 and 500, and with a clock that's 100 ppm
+slow. B still conceals 5,470 blocks with a clock that's 20 ppm fast and a trim of 50. Cushion 3 and
+repair 3, with three packets lost at a time, fail in the same ways.
+
+### For the owner to decide
+These follow the rules as they're written, but could hurt a singer.
+1. **A second desk can take over a singer's ears.** One sender (152 bytes, `[15]`) sends a steady 100.
+   Another (200 bytes, `[6, 4, 4]`), 5 turns ahead, sends 30,000 on feed 0. Both have cushion 2 and
+   repair 1. A player joins the first, and is offered both in each turn. By block 8 it plays the other
+   desk's loud mix, marked as arrived, and refuses its own desk's packets as repeats. Should README.md
+   tell hosts to keep other desks' packets out? It only speaks of a restarted sender.
+2. **One first packet that's held up can silence a player for good.** Packet 0 is offered 24 turns
+   (16 ms) late at cushion 8, or 30 late at cushion 2, and the packets from that turn on come on time.
+   The player plays one block in the next minute, and refuses the rest as 32 turns early. README.md says
+   that the answers will be above the cushion, but there are only refusals. A host that speeds up by
+   100 ppm on those would take 160 s to lose 24 turns of lag. Should it restart, as the demo does for
+   a receiver?
+
+### What else I tried
+- README.md's three examples, in a new project that added the package, and the demo and the benchmark.
+- 10,030 random sessions against my own bookkeeping, with up to 255 feeds or 140,000 turns. They had
+  mutes, accepted and refused changes, restarts, and packets that were lost, late, repeated, cut short,
+  padded, joined or altered. Every answer and mark was right, and the turns and the sound were those
+  of the smaller plain link.
+- A change of guarantee before every packet, on tones from 20 Hz to 20 kHz beside loud noise. The worst
+  error was within 4% of the tone's peak of that at a steady 3 bits. With mutes and 30% loss as well,
+  the loudest click was 2.4 times the peak, as in README.md's Limits.
+- 2.4 million overdriven tones at 3 bits, and square waves, pulses, and sudden starts and stops at 3 to
+  5. None changed sign at a rail. Two overdriven tones at once, or a jump in pitch, did so rarely at
+  3 bits (at worst 4,798, which is within the Limits) and never at 4 or 5.
+- A soft tone after a loud burst, at 3 bits. It's never cut off, and is clean again within 30 ms.
+- Stale packets. A player calls one that's 32,769 turns late early, and accepts one that's 65,505 late.
+  NOTES.md has the first, and the owner has left the second to the host.
