@@ -188,13 +188,23 @@ Mutes and unmutes, tried at 3 to 6 bits, have stayed within the figures for no l
 
 ## What's proved
 The laws about several calls are in proved.stet and proved_repairs.stet, and call the real functions.
+The proofs leave three things to your program:
+- **Keeping time.** They count turns, and know nothing of clocks. So the advice above on choosing a
+  cushion and trimming a clock isn't proved. If the first packet after a start or a restart was held
+  up, all the sound is that much later.
+- **Keeping out other senders.** A packet doesn't say who sent it. Another desk's can be played in
+  place of your own, unless its cushion or repair differs.
+- **Keeping out packets that are 22 seconds (33,000 turns) or more out of turn.** Packet numbers wrap,
+  so one of those can be played in the wrong turn. From 21.85 seconds, a refusal can also say `:early`
+  for a late packet, or the reverse.
 
 **Packets**
 - A link is accepted exactly when it's within the limits above and its guarantees fit together.
 - The bits that a packet gives out always fit in it. Whatever the sound, a feed gets at least its
   guarantee while it's active, while it fades out, and in one packet more. Otherwise it gets none.
 - A feed only gets spare bits if one of its bands needs its last bit as much as any band needs
-  another. How a need is measured is only tested.
+  another. That's proved of the step that shares them out. How a need is measured, and that `encode`
+  gives out all the spare bits by that step, are only tested.
 - A receiver reads back the very setup and codes that the sender made from its feed's faded block.
   Both ends' predictors follow those codes by the same rule.
 
@@ -207,20 +217,20 @@ The laws about several calls are in proved.stet and proved_repairs.stet, and cal
 
 **Changing a guarantee, on either kind of link**
 - A change is accepted exactly when it's from 3 to 15 bits and all the guarantees still fit, muted
-  feeds' included. A refusal names the feed that's out of range, or else the smallest size that would do.
-- The new guarantee is reported at once. In every later packet, what's said above of a feed's
-  guarantee holds for the last one that was accepted.
+  feeds' included. A refusal names the feed if the value is out of range, and otherwise gives the
+  smallest packet that would do.
+- The new guarantee is reported at once. The last one that was accepted applies from the next turn.
 - A change that's refused, or that sets the value a feed already has, leaves the sender as it was.
-- Any other alters that one guarantee and nothing else in the sender, and takes no turn. What's said
-  here of fades, turns, repair and delay holds through any changes.
+- Any other alters that one guarantee and nothing else in the sender. So no change moves a fade, skips
+  a turn, spoils a repair or gets a packet refused. How a feed sounds across a change is only tested,
+  apart from what's said under Delay.
 
 **Turns**
 - A receiver plays a packet exactly when it has the right checksum, holds that receiver's feed, and
   is in its turn. Any turn will do for a new or restarted receiver.
 - Once it has started, each block that it gives out takes one turn. A refused packet changes nothing,
   and `restart` forgets the turn and nothing else.
-- A refusal that says `:early` or `:late` is right about which, and by how many turns, as far as
-  16-bit packet numbers can tell.
+- A refusal that says `:early` or `:late` is right about which, and by how many turns.
 - A new or restarted receiver can join any feed of a plain link at any time. It then plays every
   packet that arrives in its turn, through any losses, mutes and restarts of its own.
 
@@ -231,24 +241,24 @@ The laws about several calls are in proved.stet and proved_repairs.stet, and cal
   copies of the `repair` turns before it, except any before the first. No receiver plays it.
 - Both ends report a delay of 56 samples, and 32 for each turn of cushion.
 - A player refuses a packet for the first of these that applies, and otherwise accepts it: damaged, no
-  such feed, another link, early or late, a repeat. A refused packet changes nothing.
+  such feed, another cushion or repair, early or late, a repeat. A refused packet changes nothing.
 - However a sender's packets are lost, repeated or shuffled, the first that a new or restarted player
-  is offered fixes every block's turn, and each answer is right. A block is decoded from its own turn,
-  by a receiver's rule, if any accepted packet carried that turn, and is otherwise concealed. Its mark
-  says which. This takes every packet to be less than 22 s (33,000 turns) from the next block's.
+  is offered fixes every block's turn. It accepts just the packets that have 0 to 31 blocks before
+  their own and aren't repeats, and answers with that count.
+- A block is decoded from its own turn, as a receiver would, if any accepted packet carried that turn.
+  Otherwise it's concealed. Its mark says whether it arrived, was repaired or was concealed.
 - `restart` leaves a player as a new one, apart from the sound that's dying away.
 
 **Delay, on a plain link**
 - The filters give back any sound exactly, 24 samples later, for as long as they run.
-- So do `encode` and `decode` together, for a feed that's guaranteed 15 bits, is never muted or
-  changed, stays between -800 and 800 and loses no packet, however loud the other feeds are and
-  however they're muted or changed.
-- Other sound may lose detail. If its bands were decoded to within some error in three turns running,
-  each sample of the third is within 16 times that error of the one that was sent 24 samples before,
-  at the level that it had then. That holds before, during and after a fade, and after any losses and
-  restarts of the receiver. How small that error is, is only tested.
-- These take each packet to arrive in the turn that it's sent, or not at all. However late the first
-  packet is that a new or restarted receiver plays, all of its sound is that much later.
+- So do `encode` and `decode` together, for a soft feed (between -800 and 800) that's guaranteed 15
+  bits and is never muted or changed, if its receiver plays every packet from the first. The other
+  feeds may be loud, muted or changed.
+- Other sound may lose detail. What's heard is the faded sound of 24 samples before, give or take 16
+  times the worst coding error in any band of the last three turns, if all three arrived. That holds
+  through any mutes, changes, losses and restarts of the receiver.
+- The size of that error isn't proved, and for noisy sound at 3 to 5 bits, 16 times it can be more
+  than the sound itself. So there, both the delay and the clarity are only tested.
 
 **Healing, on a plain link**
 - Whatever a receiver has lost or played before, from the 14th packet in a row that it plays (under

@@ -38,8 +38,8 @@ These follow the rules as they're written, but could hurt a singer.
 1. **A second desk can take over a singer's ears.** One sender (152 bytes, `[15]`) sends a steady 100.
    Another (200 bytes, `[6, 4, 4]`), 5 turns ahead, sends 30,000 on feed 0. Both have cushion 2 and
    repair 1. A player joins the first, and is offered both in each turn. By block 8 it plays the other
-   desk's loud mix, marked as arrived, and refuses its own desk's packets as repeats. Should README.md
-   tell hosts to keep other desks' packets out? It only speaks of a restarted sender.
+   desk's loud mix, marked as arrived, and refuses its own desk's packets as repeats. README.md now
+   says that the proofs leave this to the host. Is that enough, or should a packet name its desk?
 2. **One first packet that's held up can silence a player for good.** Packet 0 is offered 24 turns
    (16 ms) late at cushion 8, or 30 late at cushion 2, and the packets from that turn on come on time.
    The player plays one block in the next minute, and refuses the rest as 32 turns early. README.md says
