@@ -62,3 +62,61 @@ These follow the rules as they're written, but could hurt a singer.
 - A soft tone after a loud burst, at 3 bits. It's never cut off, and is clean again within 30 ms.
 - Stale packets. A player calls one that's 32,769 turns late early, and accepts one that's 65,505 late.
   NOTES.md has the first, and the owner has left the second to the host.
+
+## 2027-01-08, at 952e5f7
+This looked where the review above didn't. Its bug and its two questions are still open. There's one
+more bug, in the belt pack that README.md tells a host to copy. I found none in the package's own answers.
+
+### Bug: one damaged arrival can silence the demo's belt pack for good
+**Input.** `Sender(40, [4])` sends a steady 1,000 to `BeltPack(0)` of demo/main.stet, one packet in each
+turn, with run 0. Arrival 1,500 is damaged on the way: the lowest bit of its packet's byte 9 is flipped,
+and so is one bit of the run beside it, which reads 4. The next 90,000 (a minute) are whole and on time.
+
+**The right answer.** One block is concealed, and the rest are played, as they are when only the packet
+is damaged. Rule 5 says that a lost packet heals by itself, and README.md calls `BeltPack.play` "a safe
+way" to restart. Neither it nor the demo says that the run needs a checksum of its own.
+
+**What happened.** None of the 90,000 was played, and the singer heard silence. Restarting the sender, as
+run 1, didn't bring the sound back. It's the same if only the run is damaged. A link that drops damaged
+arrivals whole never meets this.
+
+### For the owner to decide
+1. **If the desk misses one turn, every singer on a plain link loses their sound.** The desk skips one
+   call of `encode`, as it would if its sound card dropped a block, and then carries on. The demo's belt
+   pack played none of the next 90,000 packets, since each is one turn late. A player does the same once
+   the gap passes its cushion (3 turns at cushion 2, or 9 at cushion 8). NOTES.md allows this, and
+   README.md says not to restart for late packets, and to mend the link. But the link is sound, and no
+   lag would come of restarting. Encoding a silent block for the missed turn avoids it. Should README.md
+   tell the desk to do that?
+2. **After a power cut at the desk, the demo's belt packs stay silent.** The desk is off for 10 seconds,
+   and its count of runs starts again at 0. A belt pack that was on run 0 or 1 played nothing in the next
+   minute. Should README.md say that the count has to survive a power cut?
+3. **The old sender's last packet can undo a restart.** At cushion 3 and repair 1, packet 1,499 is held up,
+   and lands just after `player.restart()`. The player accepts it, and refuses all of the new sender's
+   next 90,000 packets as late. README.md leaves other senders to the host, but its advice on restarting a
+   player doesn't mention packets that are still on their way, and no example shows how to keep them out.
+4. **Raising a guarantee from 3 bits to 4 can lower clarity.** On the ticket's link (65 bytes, beside loud
+   noise at 4 bits), a 1,750 Hz tone with a peak of 200 has 54 dB at 3 bits and 47 dB at 4, and is exact
+   at 5. From 100 to 2,000 Hz, at five peaks from 100 to 3,000, 4 bits were worse for 22% of the tones, by
+   up to 9 dB. In the worst cases no sample was off by more than 2, so I doubt that a singer would hear it.
+
+### What else I tried
+- The ticket's promise to links that are never changed. 300 random plain links, with mutes and losses, have
+  the same packets and sound as at 2d7d00b and 28c6b09. The benchmark has the same checksums and runs the
+  same number of instructions as at 2d7d00b. Those links also match in a development build and in
+  JavaScript. I couldn't run an ARM build.
+- 48,000 sounds of eight kinds, each at every size from 3 to 15 bits, a byte at a time. Without losses,
+  tones and square waves stayed within README.md's Limits, which were measured only at whole bits.
+- 150,000 tones at fractional pitches and any phase, each with all 63 patterns of loss that repeat every
+  six packets. The loudest click was 2.4 times the peak, as in the Limits.
+- A search for a wrong sign at a rail, from 4 to 5.75 bits. The worst was 4,670, at 4 bits, and there was
+  none from 4.5.
+- 600,000 sounds with losses, mutes and a sudden stop. Each was within 2 by 10 ms after a loss, exactly
+  silent after a mute, and settled within 28 ms of the stop.
+- Up to eight feeds with the same sound. Their bits in a packet differed by at most 24.
+- 200,000 changes of guarantee on protected links, with the largest and smallest Ints among the values.
+  Each was accepted or refused just as making that link would be, with the same message.
+- Buffers of one repeated byte, up to 1,999 long, and the front of one protected packet on the rest of
+  another. All were refused.
+- A link with no feeds, one feed in 65,507 bytes, and 255 feeds at 15 bits with repair 3. The slowest took
+  83 µs to send, out of 667.
