@@ -1,12 +1,13 @@
 // Sends four personal mixes over one link, first with no losses and then with some, and reports
 // what each musician gets. Then compares a plain link and a protected one on a poor radio.
-import earpiece { Block, Mark, Player, Receiver, Sender, block_size }
+import earpiece { Block, Mark, Player, Sender, block_size }
 import random
-import ./band { Faders, sample_rate }
+import ./band { Faders, turns_per_second }
+import ./belt_packs { BeltPack }
+import ./desks { Desk }
 import ./radio { Radio }
 
 const packet_size = 128
-const turns_per_second = sample_rate / block_size
 
 data Musician { name: Text, guaranteed_bits: Int, faders: Faders }
 
@@ -42,45 +43,6 @@ fn protected_sender() -> Sender {
   Sender.protected(8 + 2 * packet_size, guarantees, cushion: 1 + radio.most_turns_late, repair: 1)
 }
 
-// A packet can't show whether its sender has been restarted or it's just late. So the desk counts
-// its sender's runs, and sends that beside each packet.
-data Arrival { run: Int, packet: [u8] }
-
-data BeltPack { receiver: Receiver, run: Int = 0 }
-
-fn BeltPack.new(feed: Size) -> BeltPack { BeltPack { receiver: Receiver(feed) } }
-
-// Takes one turn. It always has a block to play.
-fn BeltPack.play(edit self, arrived: Arrival?) -> Block {
-  claim never allocates
-
-  // While a sender runs, the singer never falls further behind it.
-  claim if @run <= old @run and old @receiver.due is some(due) {
-    @receiver.due is some(next) and 1 <= next -% due <= 32_768
-  }
-
-  arrival = arrived else return @receiver.conceal()
-  if arrival.run < @run { return @receiver.conceal() }
-  if arrival.run > @run {
-    @run = arrival.run
-    @receiver.restart()
-  }
-
-  @receiver.decode(arrival.packet) catch refusal {
-    // If the first packet was held up, all the rest are early, and would never be played.
-    if refusal is :early(_) and @receiver.missed >= turns_per_second {
-      // This is a copy, so that a packet that turns out to be damaged leaves the turns alone.
-      var sooner = copy @receiver
-      sooner.restart()
-      block = sooner.decode(arrival.packet) catch _ { return @receiver.conceal() }
-      @receiver = sooner
-      return block
-    }
-
-    @receiver.conceal()
-  }
-}
-
 fn mixed_block(faders: Faders, turn: Int) -> Block {
   var block = [i16(0); block_size]
   for i in 0..block_size {
@@ -100,19 +62,18 @@ data Take {
 }
 
 fn perform(turns: Size, loss: F64) -> List<Take> {
-  var sender = plain_sender()
+  var desk = Desk(plain_sender()), rng = random.new(1)
   var packs = List.filled_by(musicians.size, feed => BeltPack(feed))
-  var packet = [u8(0); packet_size], rng = random.new(1)
   var takes = List.filled(musicians.size, Take {})
   for turn in 0..turns {
     blocks = musicians.map(musician => mixed_block(musician.faders, turn))
-    sender.encode(blocks, edit packet)
+    desk.encode(blocks)
     for feed, edit pack in packs {
-      block = if rng.chance(loss) { pack.play(none) } else { pack.play(Arrival { run: 0, packet }) }
+      block = if rng.chance(loss) { pack.play([]) } else { pack.play(desk.arrival) }
 
       takes[feed].sent.extend(blocks[feed])
       takes[feed].heard.extend(block)
-      takes[feed].bits.push(sender.bits_sent(feed))
+      takes[feed].bits.push(desk.sender.bits_sent(feed))
     }
   }
 

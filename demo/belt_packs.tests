@@ -1,0 +1,53 @@
+import earpiece { Sender, block_size }
+import ./desks { Desk }
+
+fn new_sender() -> Sender { Sender(40, [4]) }
+
+// The first arrivals of a desk's new sender.
+fn send(edit desk: Desk, turns: Size) -> List<List<u8>> {
+  List.filled_by(turns, _ => {
+    desk.encode([[1000; block_size]])
+    copy desk.arrival
+  })
+}
+
+// Takes a turn for each arrival, and expects it to be played.
+fn BeltPack.play_all(edit self, sent: [List<u8>]) {
+  for arrival in sent {
+    _ = @play(arrival)
+    expect @receiver.missed == 0
+  }
+}
+
+test "a belt pack finds a sender that has been restarted, and leaves the old one" {
+  var desk = Desk(new_sender()), pack = BeltPack(0)
+  sent = send(edit desk, 11)
+  pack.play_all(sent[..10])
+  desk.restart(new_sender())
+  pack.play_all(send(edit desk, 10))
+
+  _ = pack.play(sent[10])
+  expect pack.receiver.missed == 1
+}
+
+test "a belt pack doesn't follow a link that has fallen behind" {
+  var desk = Desk(new_sender()), pack = BeltPack(0)
+  sent = send(edit desk, 2 * turns_per_second)
+  pack.play_all(sent[..10])
+
+  // The link stalls for a fifth of a second, and then carries on from where it was.
+  for _ in 0..turns_per_second / 5 { _ = pack.play([]) }
+  for arrival in sent[10..] { expect pack.play(arrival) == [0; block_size] }
+}
+
+test "a belt pack whose first packet was held up catches up after a second" {
+  var desk = Desk(new_sender()), pack = BeltPack(0)
+  sent = send(edit desk, turns_per_second + 6)
+  _ = pack.play(sent[0])
+  for turn, arrival in sent[5..] {
+    expect pack.receiver.missed == turn
+    _ = pack.play(arrival)
+  }
+
+  expect pack.receiver.missed == 0
+}
