@@ -1,0 +1,59 @@
+// The host of a player. On a protected link, it has a sample clock of its own to trim.
+import earpiece { Block, Mark, Player, block_size }
+import ./arrivals
+import ./pacing { Pace }
+
+pub type PlayerPack { pub readonly player: Player, run: u32 = 0, pace: Pace = Pace() }
+
+pub fn PlayerPack.new(feed: Size) -> PlayerPack { PlayerPack { player: Player(feed) } }
+
+// How much faster than by itself the clock should run now, in parts in a million.
+pub fn PlayerPack.trim(self) -> Int { @pace.trim }
+
+// Call this as each arrival lands. Returns the player's answer, if there was one.
+pub fn PlayerPack.offer(edit self, landed: [u8]) -> Int? {
+  claim never allocates
+
+  arrival = try arrivals.open(landed)
+  if arrival.run < @run { return none }
+  if arrival.run > @run {
+    @run = arrival.run
+    @restart()
+  }
+
+  answer = try answer_to(edit @player, arrival.packet)
+  @pace.note(answer)
+  answer
+}
+
+// Call this once in each turn, and then set the clock by `trim`.
+pub fn PlayerPack.take_block(edit self) -> (Block, Mark) {
+  claim never allocates
+
+  @pace.count_block(@cushion())
+  @player.take_block()
+}
+
+fn PlayerPack.restart(edit self) {
+  @player.restart()
+  @pace = Pace()
+}
+
+// It's 0 until a packet has been accepted.
+fn PlayerPack.cushion(self) -> Size {
+  delay = @player.delay() else return 0
+  (delay - earpiece.delay) / block_size
+}
+
+// Offers a packet, and returns how many blocks come before its own, even if it's early or late.
+fn answer_to(edit player: Player, packet: [u8]) -> Int? {
+  count = player.offer(packet) catch refusal {
+    return match refusal {
+      :early(turns) => turns
+      :late(turns) => -turns
+      :damaged | :no_such_feed | :another_link | :repeat => none
+    }
+  }
+
+  count
+}

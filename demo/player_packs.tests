@@ -1,0 +1,34 @@
+import earpiece { Sender }
+import ./band { turns_per_second }
+import ./stages { Stage }
+
+// It has one feed at 4 bits.
+fn new_sender(cushion: Int, repair: Int = 1) -> Sender {
+  Sender.protected(8 + 40 * (repair + 1), [4], cushion, repair)
+}
+
+test "with clocks that agree, a player needs no trim and hides a lost packet" {
+  var stage = Stage(new_sender(cushion: 2))
+  for turn in 0..3 * turns_per_second {
+    if turn % 100 == 50 { stage.lose(1) } else { expect stage.play() == 2 }
+    expect stage.pack.trim() == 0
+  }
+
+  expect stage.marks.size == stage.turn and stage.concealed() == 2
+}
+
+test "a player finds a sender that has been restarted, and never hears the old one again" {
+  var stage = Stage(new_sender(cushion: 3))
+  for _ in 0..1499 { _ = stage.play() }
+  held_up = stage.send()
+  stage.end_turn()
+
+  cushion = each(2, 3)
+  stage.desk.restart(new_sender(cushion))
+  for _ in 0..2 * turns_per_second {
+    expect stage.play() == cushion
+    expect stage.pack.offer(held_up) is none
+  }
+
+  expect stage.marks[1500 + cushion..].all(mark => mark == :arrived)
+}
