@@ -1,0 +1,60 @@
+// Runs the demo's desk and player for minutes on end, with clocks that are up to 100 ppm apart.
+import earpiece { Sender }
+import /demo/pacing
+import /demo/stages { Stage }
+
+data Flight { arrival: List<u8>, lands: Int }
+
+// `turns_late` gives each packet's fate, which is none if it's lost. Packet 0 has to be on time.
+fn check_link(take stage: Stage, turns: Size, turns_late: fn(Int) -> Int?) {
+  cushion = stage.desk.sender.cushion()
+  link = "cushion {cushion}, {stage.ppm_fast} ppm fast, first block at {stage.next_block_at}"
+  var flying = List<Flight>()
+  for turn in 0..turns {
+    for flight in flying {
+      if flight.lands == turn { _ = stage.pack.offer(flight.arrival) }
+    }
+
+    flying.retain(flight => flight.lands > turn)
+    arrival = stage.send()
+    match turns_late(turn) {
+      some(0) => {
+        answer = stage.pack.offer(arrival) else panic("{link}: packet {turn} has no answer")
+        if (answer - cushion).abs() > 1 { panic("{link}: packet {turn} is answered with {answer}") }
+      }
+      some(late) => flying.push(Flight { arrival, lands: turn + late })
+      none => {}
+    }
+
+    stage.end_turn()
+  }
+
+  if stage.concealed() != cushion or stage.marks[cushion..].has(:concealed) {
+    panic("{link}: {stage.concealed()} blocks are concealed")
+  }
+}
+
+fn check_single_losses(ppm_fast: Int) {
+  cushion = pacing.cushion_for(repair: 1, most_turns_late: 0)
+  if cushion > 2 { panic("a cushion of {cushion} is too long") }
+  stage = Stage(Sender.protected(296, [15], cushion, repair: 1), ppm_fast)
+  check_link(stage, 900_000, turn => if turn % 100 == 50 { none } else { 0 })
+}
+
+fn check_late_repairs(ppm_fast: Int, first_block_at: F64) {
+  cushion = pacing.cushion_for(repair: 3, most_turns_late: 2)
+  if cushion > 6 { panic("a cushion of {cushion} is too long") }
+  stage = Stage(Sender.protected(296, [15], cushion, repair: 3), ppm_fast, first_block_at)
+  check_link(stage, 90_000, turn => match turn % 100 {
+    50..=52 => none
+    53 => 2
+    else => 0
+  })
+}
+
+fn main() {
+  for ppm_fast in [100, -100] { check_single_losses(ppm_fast) }
+  for ppm_fast in [100, 20, 0, -100] {
+    for first_block_at in [0.01, 0.99] { check_late_repairs(ppm_fast, first_block_at) }
+  }
+}
