@@ -1,5 +1,6 @@
 // Runs the demo's desk and player for minutes on end, with clocks that are up to 100 ppm apart.
 import earpiece { Sender }
+import random
 import /demo/pacing
 import /demo/stages { Stage }
 
@@ -52,9 +53,26 @@ fn check_late_repairs(ppm_fast: Int, first_block_at: F64) {
   })
 }
 
+// Draws any clock, and any link that README.md has a cushion for. It loses and holds up as much as
+// that allows.
+fn check_drawn_link(seed: Int) {
+  var rng = random.new(seed), lost = 0
+  repair = rng.between(0, 3)
+  most_turns_late = rng.between(0, 7 - repair)
+  ppm_fast = [100, -100, rng.between(-100, 100)][seed % 3]
+  sender = Sender.protected(168, [4], pacing.cushion_for(repair, most_turns_late), repair)
+  check_link(Stage(sender, ppm_fast, rng.float()), 45_000, turn => {
+    if turn == 0 { return 0 }
+    lost = if lost < repair and rng.chance(0.6) { lost + 1 } else { 0 }
+    if lost > 0 { none } else { rng.between(0, most_turns_late) }
+  })
+}
+
 fn main() {
   for ppm_fast in [100, -100] { check_single_losses(ppm_fast) }
   for ppm_fast in [100, 20, 0, -100] {
     for first_block_at in [0.01, 0.99] { check_late_repairs(ppm_fast, first_block_at) }
   }
+
+  for seed in 0..90 { check_drawn_link(seed) }
 }
