@@ -22,6 +22,7 @@ None.
 10. A change of guarantee that's refused, or that sets the value a feed already has, leaves every
     later packet as it would have been.
 11. A change of guarantee never interrupts anyone's sound.
+12. For a host that follows README.md, clocks up to 100 ppm apart cost no block on a protected link.
 
 ## Other rules
 - Samples are 16-bit, and the coder is tuned for 48 kHz.

@@ -121,9 +121,9 @@ link's sound, multiply its size by the repair plus 1, and add 8. For one of 96 b
 Those rates are worked out, and a real radio loses packets in bursts. So count the concealed blocks
 in a rehearsal. If you keep the size as it is, repair costs clarity, but never a guarantee.
 
-**Choosing a cushion.** Take the repair, and add the most turns that a packet comes late. Each turn
-costs 32 samples, or 0.67 ms. `sender.delay()` gives the total, and so does `player.delay()` once it
-has accepted a packet.
+**Choosing a cushion.** Take the repair, add the most turns that a packet comes late (rounded up), and
+add 1 for the clocks. Each turn costs 32 samples, or 0.67 ms. `sender.delay()` gives the total, and so
+does `player.delay()` once it has accepted a packet.
 
 | Cushion | 1 | 2 | 3 | 4 | 5 | 6 | 7 | 8 |
 |-|-|-|-|-|-|-|-|-|
@@ -131,15 +131,26 @@ has accepted a packet.
 | In ms | 1.83 | 2.50 | 3.17 | 3.83 | 4.50 | 5.17 | 5.83 | 6.50 |
 
 **Trimming the clock.** A player never skips or repeats a turn, so its host has to keep pace with the
-desk. Clocks that differ by 100 parts in a million drift a turn apart every 7 seconds. `offer` answers
-with how many blocks will come before the packet's own, from 0 to 31. Watch the highest answer in
-each second, since packets that were held up give lower ones.
-- If it's the cushion, leave the clock alone.
-- If it's above, the belt pack is behind, so speed its sample clock up a little. Past 31, packets are
-  refused as `:early`.
-- If it's below, the belt pack is ahead and using up its cushion, so slow the clock a little. Under 0,
-  packets are refused as `:late`. A link that has fallen behind looks the same, so if the answers drop
-  by several turns at once, mend the link. Following it would leave its lag in the singer's ears.
+desk. This rule is for clocks that are up to 100 parts in a million (ppm) apart either way, which is a
+turn in every 7 seconds. demo/pacing.stet follows it.
+
+`offer` answers with how many blocks will come before the packet's own. Count `:early(n)` as an answer
+of n, `:late(n)` as one of -n, and any other refusal as no answer. A second is 1,500 blocks taken,
+counted from the last start or restart, and the first has no trim. At the end of each, set the next
+one's trim from its highest answer. **A trim is from the clock's own rate, and replaces the last.**
+
+| The second's highest answer | The next second's trim |
+|-|-|
+| Above the cushion | 200 ppm faster |
+| The cushion | None |
+| The cushion less 1 | 200 ppm slower |
+| Lower still | None |
+| There was no answer | None |
+
+The rule needs one of each second's packets to be on time. "Lower still" is a link that has fallen
+behind, and following it would leave its lag in the singer's ears. The clocks drift freely meanwhile,
+so mend the link, and then restart the sender. A link that slips by just one turn and stays there
+can't be told from a fast clock, and is followed.
 
 The first packet that a player accepts fixes its turns. If that one was held up, all the sound is that
 much later than `delay()` says. The answers are then above the cushion, and trimming takes the lag out.
@@ -284,7 +295,8 @@ The proofs leave three things to your program:
 - A player's sound is a receiver's on that plain link, a cushion later, with just the concealed turns
   lost. So it has that delay, and heals in the same way. Its answers, marks and sound match a plain
   version (tests/plain_protection.tests), through strays, forged packets and restarts.
-- A cushion that's chosen as above hides every run of losses that the repair spans.
+- A cushion that's chosen as above hides every run of losses that the repair spans, with clocks up to
+  100 ppm apart that are trimmed as above, for up to ten minutes. On one clock, a turn less does too.
 - Loud or coarsely coded feeds also match what was sent best at a delay of 24 samples.
 - At any bits, a sample that's coded past a rail is heard as that rail. Overdriven tones and square
   waves keep their sign at the rails from 3 bits up, and the tests' noise at the rails from 4.

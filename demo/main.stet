@@ -5,6 +5,7 @@ import random
 import ./band { Faders, turns_per_second }
 import ./belt_packs { BeltPack }
 import ./desks { Desk }
+import ./pacing
 import ./radio { Radio }
 
 const packet_size = 128
@@ -40,7 +41,8 @@ fn plain_sender() -> Sender { Sender(packet_size, guarantees) }
 
 // This has the plain link's sound. Its cushion leaves time for a repair that's late too.
 fn protected_sender() -> Sender {
-  Sender.protected(8 + 2 * packet_size, guarantees, cushion: 1 + radio.most_turns_late, repair: 1)
+  cushion = pacing.cushion_for(repair: 1, most_turns_late: radio.most_turns_late)
+  Sender.protected(8 + 2 * packet_size, guarantees, cushion, repair: 1)
 }
 
 fn mixed_block(faders: Faders, turn: Int) -> Block {

@@ -1,13 +1,18 @@
 // Keeps a player in pace with the desk, by README.md's "Trimming the clock".
 import ./band { turns_per_second }
 
-pub fn cushion_for(repair: Size, most_turns_late: Size) -> Int { max(repair + most_turns_late, 1) }
+// A clock's drift only shows once it has taken a turn off the answers, so that turn has to be
+// spare.
+pub fn cushion_for(repair: Size, most_turns_late: Size) -> Int { repair + most_turns_late + 1 }
+
+// How far apart the two clocks may be, in parts in a million.
+const max_drift = 100
 
 pub type Pace {
   // How much faster than by itself the clock should run, in parts in a million.
   pub readonly trim: Int = 0,
 
-  // These are of the second so far.
+  // These are of the second so far. Packets that were held up get lower answers.
   blocks: Size = 0,
   highest: Int? = none,
 }
@@ -18,6 +23,19 @@ pub fn Pace.note(edit self, answer: Int) { @highest = max(@highest else answer, 
 
 pub fn Pace.count_block(edit self, cushion: Size) {
   @blocks += 1
-  if @blocks < turns_per_second { return }
-  self = Pace { trim: @trim + 20 * ((@highest else cushion) - cushion).sign() }
+  if @blocks == turns_per_second { @end_second(cushion) }
+}
+
+// Each trim replaces the last. Trims that were added up would overshoot.
+fn Pace.end_second(edit self, cushion: Size) { self = Pace { trim: @next_trim(cushion) } }
+
+fn Pace.next_trim(self, cushion: Size) -> Int {
+  // A plain link has one clock.
+  if cushion == 0 { return 0 }
+
+  highest = @highest else return 0
+  if highest > cushion { return 2 * max_drift }
+
+  // Anything lower is a link that has fallen behind, whose lag would stay in the singer's ears.
+  if highest == cushion - 1 { -2 * max_drift } else { 0 }
 }

@@ -32,3 +32,20 @@ test "a player finds a sender that has been restarted, and never hears the old o
 
   expect stage.marks[1500 + cushion..].all(mark => mark == :arrived)
 }
+
+test "a player's clock doesn't follow a link that has fallen behind" {
+  var stage = Stage(new_sender(cushion: 6)), backlog = Deque<List<u8>>()
+  expect stage.play() == 6
+  behind = each(2, 6, 7, 300)
+  for _ in 0..3 * turns_per_second {
+    backlog.push_back(stage.send())
+    if backlog.size > behind and backlog.pop_front() is some(arrival) {
+      expect stage.pack.offer(arrival) == 6 - behind
+    }
+
+    stage.end_turn()
+    expect stage.pack.trim() == 0
+  }
+
+  expect stage.play() == 6
+}

@@ -126,7 +126,7 @@ test "any bytes with right checksums sound as the plain version says" (
 type Repair = Int where 0 <= it <= 3
 type Lateness = Int where 0 <= it <= 5
 
-// This is the README's advice on choosing them.
+// This is the README's advice on choosing them, less the turn that it adds for the clocks.
 test "a cushion of the repair plus the worst lateness hides any losses that the repair spans" (
   repair: Repair,
   lateness: Lateness,
