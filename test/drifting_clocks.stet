@@ -68,6 +68,20 @@ fn check_drawn_link(seed: Int) {
   })
 }
 
+// The link has worked for half a minute, and then loses everything for a while.
+fn check_dropout(ppm_fast: Int, seconds: Size) {
+  var stage = Stage(Sender.protected(88, [4], cushion: 2, repair: 1), ppm_fast)
+  for _ in 0..45_000 { _ = stage.play() }
+  stage.lose(1500 * seconds)
+  for _ in 0..3000 { _ = stage.play() }
+  stage.marks.clear()
+  for _ in 0..45_000 { _ = stage.play() }
+  answer = stage.play() else panic("{ppm_fast} ppm fast: there's no answer")
+  if stage.concealed() > 0 or (answer - 2).abs() > 1 {
+    panic("{ppm_fast} ppm fast, {seconds} s: {stage.concealed()} concealed, and answered {answer}")
+  }
+}
+
 fn main() {
   for ppm_fast in [100, -100] { check_single_losses(ppm_fast) }
   for ppm_fast in [100, 20, 0, -100] {
@@ -75,4 +89,7 @@ fn main() {
   }
 
   for seed in 0..90 { check_drawn_link(seed) }
+  for ppm_fast in [100, 20, 0, -100] {
+    for seconds in [1, 5, 10, 30] { check_dropout(ppm_fast, seconds) }
+  }
 }
