@@ -145,7 +145,7 @@ one's trim from its highest answer. **A trim is from the clock's own rate, and r
 | The cushion | None |
 | The cushion less 1 | 200 ppm slower |
 | Lower still | None |
-| There was no answer | None |
+| There was no answer | 100 ppm slower if the clock has been slowed since the belt pack was switched on, or else none |
 
 The rule needs one of each second's packets to be on time. "Lower still" is a link that has fallen
 behind, and following it would leave its lag in the singer's ears. The clocks drift freely meanwhile,

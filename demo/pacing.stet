@@ -12,12 +12,16 @@ pub type Pace {
   // How much faster than by itself the clock should run, in parts in a million.
   pub readonly trim: Int = 0,
 
+  has_been_slowed: Bool = false,
+
   // These are of the second so far. Packets that were held up get lower answers.
   blocks: Size = 0,
   highest: Int? = none,
 }
 
 pub fn Pace.new() -> Pace { Pace {} }
+
+pub fn Pace.restart(edit self) { self = Pace { has_been_slowed: @has_been_slowed } }
 
 pub fn Pace.note(edit self, answer: Int) { @highest = max(@highest else answer, answer) }
 
@@ -27,13 +31,18 @@ pub fn Pace.count_block(edit self, cushion: Size) {
 }
 
 // Each trim replaces the last. Trims that were added up would overshoot.
-fn Pace.end_second(edit self, cushion: Size) { self = Pace { trim: @next_trim(cushion) } }
+fn Pace.end_second(edit self, cushion: Size) {
+  trim = @next_trim(cushion)
+  self = Pace { trim, has_been_slowed: @has_been_slowed or trim < 0 }
+}
 
 fn Pace.next_trim(self, cushion: Size) -> Int {
   // A plain link has one clock.
   if cushion == 0 { return 0 }
 
-  highest = @highest else return 0
+  // A clock that's known to be fast mustn't get ahead while nothing comes. That would look like a
+  // link that has fallen behind, whereas a clock that's behind can always catch up.
+  highest = @highest else return if @has_been_slowed { -max_drift } else { 0 }
   if highest > cushion { return 2 * max_drift }
 
   // Anything lower is a link that has fallen behind, whose lag would stay in the singer's ears.

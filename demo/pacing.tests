@@ -17,6 +17,17 @@ test "each second's highest answer sets the trim, by README.md's figures" {
   }
 }
 
+test "with no answers, a clock is slowed only if it has been before" {
+  var pace = Pace()
+  expect pace.after_second(cushion: 4, answers: [5]) == 200
+  expect pace.after_second(cushion: 4, answers: []) == 0
+  expect pace.after_second(cushion: 4, answers: [3]) == -200
+  expect pace.after_second(cushion: 4, answers: [5]) == 200
+  pace.restart()
+  expect pace.trim == 0
+  expect pace.after_second(cushion: 4, answers: []) == -100
+}
+
 test "a plain link's clock is never trimmed" {
   var pace = Pace()
   expect pace.after_second(cushion: 0, answers: [each(-2..3)]) == 0

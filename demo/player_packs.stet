@@ -36,7 +36,7 @@ pub fn PlayerPack.take_block(edit self) -> (Block, Mark) {
 
 fn PlayerPack.restart(edit self) {
   @player.restart()
-  @pace = Pace()
+  @pace.restart()
 }
 
 // It's 0 until a packet has been accepted.
