@@ -51,3 +51,32 @@ test "a belt pack whose first packet was held up catches up after a second" {
 
   expect pack.receiver.missed == 0
 }
+
+// The desk loses power, and comes back with a new sender.
+fn cut_power(edit desk: Desk) { desk = Desk(new_sender()) }
+
+// Takes a turn, and expects it to be concealed.
+fn BeltPack.refuse(edit self, landed: [u8]) {
+  missed = @receiver.missed
+  _ = @play(landed)
+  expect @receiver.missed == missed + 1
+}
+
+test "the sound comes back after each power cut, and an arrival from before it costs one block" {
+  var desk = Desk(new_sender()), pack = BeltPack(0)
+  for _ in 0..each(0, 1) {
+    pack.play_all(send(edit desk, 1500))
+    desk.restart(new_sender())
+  }
+
+  has_stray = each(false, true)
+  pack.play_all(send(edit desk, 1500))
+  for _ in 0..2 {
+    stray = desk.arrival
+    cut_power(edit desk)
+    for _ in 0..15_000 { pack.refuse([]) }
+    for turn, arrival in send(edit desk, 3000) {
+      if has_stray and turn == 10 { pack.refuse(stray) } else { pack.play_all([arrival]) }
+    }
+  }
+}
