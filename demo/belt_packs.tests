@@ -80,3 +80,30 @@ test "the sound comes back after each power cut, and an arrival from before it c
     }
   }
 }
+
+// A stray is any earlier arrival that the link delivers now, whether or not it was lost then.
+type Event = turn | lost_turn | restart | power_cut | stray(u8)
+
+test "whatever has happened at the desk, every arrival that's on time is played" (
+  events: List<Event>,
+) {
+  var desk = Desk(new_sender()), pack = BeltPack(0), sent = List<List<u8>>()
+  for event in events {
+    match event {
+      :turn | :stray(_) => {
+        sent += send(edit desk, 1)
+        pack.play_all(sent.last_items(1))
+        if event is :stray(pick) {
+          pack.refuse(sent[Int(pick) % sent.size])
+          sent += send(edit desk, 1)
+        }
+      }
+      :lost_turn => {
+        sent += send(edit desk, 1)
+        pack.refuse([])
+      }
+      :restart => desk.restart(new_sender())
+      :power_cut => cut_power(edit desk)
+    }
+  }
+}
