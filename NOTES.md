@@ -23,6 +23,9 @@ None.
     later packet as it would have been.
 11. A change of guarantee never interrupts anyone's sound.
 12. For a host that follows README.md, clocks up to 100 ppm apart cost no block on a protected link.
+13. For such a host, no power cut silences a singer for more than two seconds, once whole packets are
+    coming on time.
+14. Getting the sound back never adds lag, and allocates nothing.
 
 ## Other rules
 - Samples are 16-bit, and the coder is tuned for 48 kHz.
@@ -30,6 +33,7 @@ None.
 - A guarantee counts only the bits of a feed's samples. Its 5 bytes of setup are extra, and are sent
   even while it's muted.
 - A sender refuses a guarantee below 3 bits, but a receiver plays packets that have fewer.
+- One more guaranteed bit needn't make every sound clearer.
 - Spare bits go to the loudest differences, and favor the bands below 12 kHz. So a quiet feed beside
   loud ones gets just its guarantee. No feed gets more than 15 bits a sample.
 - A band's need rises at once, and falls by about 1.5 dB in each packet.
@@ -46,7 +50,8 @@ None.
 - Packets that stay out of turn are refused until the host restarts the receiver. The demo does that
   when it's told of a new sender, or after a second of early packets, which shortens the delay. It
   stays silent for as long as packets are late.
-- A packet doesn't say which run of the sender made it. The host sends that.
+- A packet doesn't say which run of the sender made it. The host sends that, and keeps out an old
+  sender's packets and a second desk's. The desk's count of runs has to outlast a power cut.
 - Packet numbers wrap after 65,536, so one that's half of that or more ahead counts as late. One
   that's more than half of it late counts as early, and one that's all of it late (44 s) is played.
 

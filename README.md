@@ -44,10 +44,8 @@ fn main() {
 - **Turns.** The first packet that a receiver plays fixes the turn of every later one. It refuses a
   packet that's `:late` or `:early`, and you can offer one that's a few turns early again in its
   turn. To ride out jitter, protect the link. Both ends need the same sample clock.
-- **Restarting.** When the sender has been restarted, call `receiver.restart()`. Your program has to
-  send that news itself, since a new sender's packets just look late or early, by up to 22 seconds.
-  Don't restart because of silence or late packets: if the link has fallen behind, its lag would
-  stay in the singer's ears. `BeltPack.play` in demo/main.stet shows a safe way.
+- **Restarting.** A belt pack has to be told of a new sender, whose packets just look late or early.
+  See Keeping the sound on.
 
 The packet's format is at the top of codec/packets.stet.
 
@@ -149,19 +147,37 @@ one's trim from its highest answer. **A trim is from the clock's own rate, and r
 
 The rule needs one of each second's packets to be on time. "Lower still" is a link that has fallen
 behind, and following it would leave its lag in the singer's ears. The clocks drift freely meanwhile,
-so mend the link, and then restart the sender. A link that slips by just one turn and stays there
+so mend the link, and then begin a new run. A link that slips by just one turn and stays there
 can't be told from a fast clock, and is followed.
 
 The first packet that a player accepts fixes its turns. If that one was held up, all the sound is that
 much later than `delay()` says. The answers are then above the cushion, and trimming takes the lag out.
 
-**Restarting.** Call `player.restart()` when the sender has been restarted, as for a receiver. It also
-forgets the cushion, the repair and all that's held. Until then, a new sender's packets are refused as
-`:another_link` only if its cushion or repair differs. Otherwise they're taken for the old sender's.
-Your program also has to keep from a player any packet that's 22 seconds or more out of turn, since
-packet numbers have only 16 bits.
-
 A protected packet's format is at the top of codec/bundles.stet.
+
+## Keeping the sound on
+A belt pack can't tell a desk that has stopped and started from a link that has fallen behind, and
+mustn't guess. So the desk sends the number of its **run** beside each packet.
+
+**The desk's rule.** Begin a new run for each new sender, as after a power cut. To begin one, add 1 to
+a number that's stored through power cuts, and wait until it's saved before sending. demo/desks.stet
+does that. The limit is that the number must never go back or wrap. If it's lost, as with a new desk,
+switch every belt pack off and on.
+
+**Restarting a belt pack.** It keeps the highest run that it has seen, from 0 when it's switched on.
+For each arrival:
+1. If its run is lower, drop it. **An old sender's packets can land after a restart, and it's your job
+   to keep them out.** One that got in first would fix the turns, and shut out the new sender.
+2. If its run is higher, keep that run, and call `restart` on the receiver or the player.
+3. Decode or offer its packet.
+
+Never restart because of silence or late packets: if the link has fallen behind, its lag would stay in
+the singer's ears. demo/belt_packs.stet hosts a receiver this way, and demo/player_packs.stet a player.
+
+A player's `restart` also forgets the cushion, the repair and all that's held. Without it, a new
+sender's packets are taken for the old one's, unless its cushion or repair differs. It's also your job
+to keep out a second desk, and any packet that's 22 seconds or more out of turn, since packet numbers
+have only 16 bits. The demo's link has neither.
 
 ## The demo and the benchmark
     stet build demo/main.stet -o tmp/demo && tmp/demo

@@ -1,5 +1,5 @@
 import earpiece { Sender, block_size }
-import ./desks { Desk }
+import ./desks { Desk, Flash }
 
 fn new_sender() -> Sender { Sender(40, [4]) }
 
@@ -20,7 +20,7 @@ fn BeltPack.play_all(edit self, sent: [List<u8>]) {
 }
 
 test "a belt pack finds a sender that has been restarted, and leaves the old one" {
-  var desk = Desk(new_sender()), pack = BeltPack(0)
+  var desk = Desk(new_sender(), Flash.blank()), pack = BeltPack(0)
   sent = send(edit desk, 11)
   pack.play_all(sent[..10])
   desk.restart(new_sender())
@@ -31,7 +31,7 @@ test "a belt pack finds a sender that has been restarted, and leaves the old one
 }
 
 test "a belt pack doesn't follow a link that has fallen behind" {
-  var desk = Desk(new_sender()), pack = BeltPack(0)
+  var desk = Desk(new_sender(), Flash.blank()), pack = BeltPack(0)
   sent = send(edit desk, 2 * turns_per_second)
   pack.play_all(sent[..10])
 
@@ -41,7 +41,7 @@ test "a belt pack doesn't follow a link that has fallen behind" {
 }
 
 test "a belt pack whose first packet was held up catches up after a second" {
-  var desk = Desk(new_sender()), pack = BeltPack(0)
+  var desk = Desk(new_sender(), Flash.blank()), pack = BeltPack(0)
   sent = send(edit desk, turns_per_second + 6)
   _ = pack.play(sent[0])
   for turn, arrival in sent[5..] {
@@ -53,7 +53,7 @@ test "a belt pack whose first packet was held up catches up after a second" {
 }
 
 // The desk loses power, and comes back with a new sender.
-fn cut_power(edit desk: Desk) { desk = Desk(new_sender()) }
+fn cut_power(edit desk: Desk) { desk = Desk(new_sender(), desk.flash) }
 
 // Takes a turn, and expects it to be concealed.
 fn BeltPack.refuse(edit self, landed: [u8]) {
@@ -63,7 +63,7 @@ fn BeltPack.refuse(edit self, landed: [u8]) {
 }
 
 test "the sound comes back after each power cut, and an arrival from before it costs one block" {
-  var desk = Desk(new_sender()), pack = BeltPack(0)
+  var desk = Desk(new_sender(), Flash.blank()), pack = BeltPack(0)
   for _ in 0..each(0, 1) {
     pack.play_all(send(edit desk, 1500))
     desk.restart(new_sender())
@@ -87,7 +87,7 @@ type Event = turn | lost_turn | restart | power_cut | stray(u8)
 test "whatever has happened at the desk, every arrival that's on time is played" (
   events: List<Event>,
 ) {
-  var desk = Desk(new_sender()), pack = BeltPack(0), sent = List<List<u8>>()
+  var desk = Desk(new_sender(), Flash.blank()), pack = BeltPack(0), sent = List<List<u8>>()
   for event in events {
     match event {
       :turn | :stray(_) => {

@@ -4,7 +4,7 @@ import earpiece { Block, Mark, Player, Sender, block_size }
 import random
 import ./band { Faders, turns_per_second }
 import ./belt_packs { BeltPack }
-import ./desks { Desk }
+import ./desks { Desk, Flash }
 import ./pacing
 import ./radio { Radio }
 
@@ -64,7 +64,7 @@ data Take {
 }
 
 fn perform(turns: Size, loss: F64) -> List<Take> {
-  var desk = Desk(plain_sender()), rng = random.new(1)
+  var desk = Desk(plain_sender(), Flash.blank()), rng = random.new(1)
   var packs = List.filled_by(musicians.size, feed => BeltPack(feed))
   var takes = List.filled(musicians.size, Take {})
   for turn in 0..turns {

@@ -1,6 +1,6 @@
 // A made-up stage, where a desk and one singer's player each run by their own clock.
 import earpiece { Block, Mark, Sender, block_size }
-import ./desks { Desk }
+import ./desks { Desk, Flash }
 import ./player_packs { PlayerPack }
 
 pub data Stage {
@@ -21,7 +21,7 @@ pub data Stage {
 
 // The sender has to have one feed.
 pub fn Stage.new(take sender: Sender, ppm_fast: Int = 0, first_block_at: F64 = 0.5) -> Stage {
-  Stage { desk: Desk(sender), ppm_fast, next_block_at: first_block_at }
+  Stage { desk: Desk(sender, Flash.blank()), ppm_fast, next_block_at: first_block_at }
 }
 
 // Returns the desk's arrival for this turn, for the caller to land, hold up or lose.
