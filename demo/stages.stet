@@ -57,4 +57,9 @@ pub fn Stage.lose(edit self, turns: Size) {
   }
 }
 
+// Takes turns in which the desk has no sound, and sends nothing.
+pub fn Stage.miss(edit self, turns: Size) {
+  for _ in 0..turns { @end_turn() }
+}
+
 pub fn Stage.concealed(self) -> Size { @marks.count(mark => mark == :concealed) }

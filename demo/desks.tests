@@ -1,0 +1,32 @@
+import earpiece { block_size }
+import ./stages { Stage }
+
+fn ramp_from(start: Int) -> Block {
+  var block = [i16(0); block_size]
+  for i in 0..block_size { block[i] = i16(1 + (start + i) % 500) }
+  block
+}
+
+// It has one feed at 15 bits, and is plain if it has no cushion.
+fn new_sender(cushion: Int) -> Sender {
+  if cushion == 0 { Sender(72, [15]) } else { Sender.protected(152, [15], cushion, repair: 1) }
+}
+
+test "after the desk has missed some turns, the sound is back at the same delay" {
+  (cushion, missed) = each((0, 1), (2, 3), (8, 300))
+  var stage = Stage(new_sender(cushion))
+  for turn in 0..1500 { _ = stage.play(ramp_from(32 * turn)) }
+  stage.miss(missed)
+
+  first = 1500 + missed
+  for turn in first..3000 {
+    expect stage.play(ramp_from(32 * turn)) == cushion
+    if turn - cushion >= first + 14 {
+      for i, sample in ramp_from(32 * (turn - cushion) - 24) {
+        expect (Int(stage.heard[i]) - sample).abs() <= 16
+      }
+    }
+  }
+
+  expect stage.marks[first + cushion..].all(mark => mark == :arrived)
+}
