@@ -30,3 +30,26 @@ test "after the desk has missed some turns, the sound is back at the same delay"
 
   expect stage.marks[first + cushion..].all(mark => mark == :arrived)
 }
+
+type Cushion = Int where 0 <= it <= 8
+type Gap = Int where 0 <= it <= 40
+
+test "however the desk misses turns, it loses only those" (cushion: Cushion, gaps: List<Gap>) {
+  var stage = Stage(new_sender(cushion)), sent = List<Int>()
+  for gap in gaps {
+    stage.miss(gap)
+    sent.push(stage.turn)
+    expect stage.play() == cushion
+  }
+
+  stage.miss(cushion)
+  for block, mark in stage.marks { expect (mark == :arrived) == sent.has(block - cushion) }
+}
+
+test "a gap of any length leaves a drifting clock within a turn of the desk" {
+  var stage = Stage(new_sender(cushion: 2), each(100, -100), first_block_at: each(0.01, 0.99))
+  expect stage.play() == 2
+  stage.miss(each(1500, 1501, 40_000))
+  for _ in 0..100 { expect stage.play() is some(1..=3) }
+  expect stage.marks.last_items(96).all(mark => mark == :arrived)
+}
