@@ -159,10 +159,18 @@ A protected packet's format is at the top of codec/bundles.stet.
 A belt pack can't tell a desk that has stopped and started from a link that has fallen behind, and
 mustn't guess. So the desk sends the number of its **run** beside each packet.
 
-**The desk's rule.** Begin a new run for each new sender, as after a power cut. To begin one, add 1 to
-a number that's stored through power cuts, and wait until it's saved before sending. demo/desks.stet
-does that. The limit is that the number must never go back or wrap. If it's lost, as with a new desk,
-switch every belt pack off and on.
+**The desk's rule: in a run, one sender encodes once for every turn. If it can't, begin a new run.**
+demo/desks.stet keeps it.
+- **To begin a run,** add 1 to a number that's stored through power cuts, and wait until it's saved
+  before sending. Do that for each new sender, as after a power cut.
+- **After missing up to 1,500 turns in a row,** encode a block of silence on every feed for each, and
+  throw those packets away. Then encode the next real block. Count turns by the sound card's clock.
+- **After missing more, or losing count,** do that for just four turns, which clears out the old
+  sound, and begin a new run with the same sender.
+
+Its limit is that the stored number must never go back or wrap. If it's lost, as with a new desk,
+switch every belt pack off and on. Silence also takes time to encode, so a long gap holds up the first
+few packets after it.
 
 **Restarting a belt pack.** It keeps the highest run that it has seen, from 0 when it's switched on.
 For each arrival:

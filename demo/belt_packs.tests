@@ -3,10 +3,10 @@ import ./desks { Desk, Flash }
 
 fn new_sender() -> Sender { Sender(40, [4]) }
 
-// The first arrivals of a desk's new sender.
+// The desk's next arrivals, with no turn missed.
 fn send(edit desk: Desk, turns: Size) -> List<List<u8>> {
   List.filled_by(turns, _ => {
-    desk.encode([[1000; block_size]])
+    desk.encode(desk.next_turn else 0, [[1000; block_size]])
     copy desk.arrival
   })
 }

@@ -1,6 +1,10 @@
 // The host of a link's sender, which keeps README.md's rule for the desk.
-import earpiece { Block, Sender }
+import earpiece { Block, Sender, block_size }
 import ./arrivals
+import ./band { turns_per_second }
+
+// A run doesn't outlast a longer gap, in which no clock can be trimmed.
+const max_missed = turns_per_second
 
 // Made-up storage, which is all that's left of a desk after a power cut.
 pub type Flash { run: u32 }
@@ -14,6 +18,8 @@ fn Flash.begin_run(edit self) { @run += 1 }
 pub type Desk {
   pub readonly sender: Sender,
   pub readonly flash: Flash,
+  pub readonly next_turn: Int? = none,
+  silence: List<Block>,
   packet: List<u8>,
 
   // What to put on the link after each `encode`.
@@ -23,17 +29,34 @@ pub type Desk {
 // Switches a desk on.
 pub fn Desk.new(take sender: Sender, take flash: Flash) -> Desk {
   flash.begin_run()
+  silence = List.filled(sender.feed_count(), [i16(0); block_size])
   packet = List.filled(sender.packet_size, u8(0))
   arrival = List.filled(sender.packet_size + arrivals.overhead, u8(0))
-  Desk { sender, flash, packet, arrival }
+  Desk { sender, flash, silence, packet, arrival }
 }
 
 pub fn Desk.restart(edit self, take sender: Sender) { self = Desk(sender, @flash) }
 
-// Makes this turn's arrival.
-pub fn Desk.encode(edit self, blocks: [Block]) {
+// Makes a turn's arrival. Turns are counted by the sound card's clock, so that any that were missed
+// show as a gap.
+pub fn Desk.encode(edit self, turn: Size, blocks: [Block]) {
   claim never allocates
 
+  @make_up_for(missed: turn - (@next_turn else turn))
+  @next_turn = turn + 1
   @sender.encode(blocks, edit @packet)
   arrivals.write(@flash.run, @packet, edit @arrival)
+}
+
+// The count is negative if the sound card has lost its place.
+fn Desk.make_up_for(edit self, missed: Int) {
+  if 0 <= missed <= max_missed { return @encode_silence(missed) }
+
+  // The filters and the repair would otherwise play sound from before the gap.
+  @encode_silence(1 + earpiece.max_repair)
+  @flash.begin_run()
+}
+
+fn Desk.encode_silence(edit self, turns: Size) {
+  for _ in 0..turns { @sender.encode(@silence, edit @packet) }
 }

@@ -53,3 +53,21 @@ test "a gap of any length leaves a drifting clock within a turn of the desk" {
   for _ in 0..100 { expect stage.play() is some(1..=3) }
   expect stage.marks.last_items(96).all(mark => mark == :arrived)
 }
+
+test "a run lasts through a gap of a second, but not a longer one or a count that goes back" {
+  var desk = Desk(new_sender(cushion: 0), Flash.blank())
+  for (turn, run) in [(9000, 1), (9001, 1), (10_502, 1), (12_004, 2), (0, 3), (0, 4), (1, 4)] {
+    desk.encode(turn, [ramp_from(0)])
+    expect arrivals.open(desk.arrival)?.run == u32(run)
+  }
+}
+
+test "a new run plays nothing from before its gap" {
+  var stage = Stage(Sender.protected(296, [15], cushion: 4, repair: 3))
+  for _ in 0..20 { _ = stage.play() }
+  stage.miss(1501)
+  for _ in 0..20 {
+    expect stage.play([0; block_size]) == 4
+    expect stage.heard == [0; block_size]
+  }
+}

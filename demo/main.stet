@@ -69,7 +69,7 @@ fn perform(turns: Size, loss: F64) -> List<Take> {
   var takes = List.filled(musicians.size, Take {})
   for turn in 0..turns {
     blocks = musicians.map(musician => mixed_block(musician.faders, turn))
-    desk.encode(blocks)
+    desk.encode(turn, blocks)
     for feed, edit pack in packs {
       block = if rng.chance(loss) { pack.play([]) } else { pack.play(desk.arrival) }
 

@@ -26,7 +26,7 @@ pub fn Stage.new(take sender: Sender, ppm_fast: Int = 0, first_block_at: F64 = 0
 
 // Returns the desk's arrival for this turn, for the caller to land, hold up or lose.
 pub fn Stage.send(edit self, block: Block = [500; block_size]) -> List<u8> {
-  @desk.encode([block])
+  @desk.encode(@turn, [block])
   @desk.arrival
 }
 
