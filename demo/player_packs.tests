@@ -49,3 +49,26 @@ test "a player's clock doesn't follow a link that has fallen behind" {
 
   expect stage.play() == 6
 }
+
+// Packet 0 lands so many turns late. Those between are lost, or else land just after it.
+fn hold_up_first(edit stage: Stage, turns: Size, has_backlog: Bool = false) {
+  sent = List.filled_by(turns, _ => {
+    arrival = stage.send()
+    stage.end_turn()
+    arrival
+  })
+
+  for arrival in sent.first_items(if has_backlog { turns } else { 1 }) {
+    _ = stage.pack.offer(arrival)
+  }
+}
+
+test "a player whose first packet was held up has its sound and its delay back in two seconds" {
+  (cushion, held_up) = each((8, 24), (2, 30), (2, 300))
+  var stage = Stage(new_sender(cushion))
+  hold_up_first(edit stage, held_up)
+  for _ in held_up..3000 { _ = stage.play() }
+  for _ in 3000..6000 { expect stage.play() == cushion }
+  expect stage.marks[3000..] == List.filled(3000, Mark.arrived)
+  expect stage.pack.player.delay() == 56 + 32 * cushion
+}
