@@ -72,3 +72,31 @@ test "a player whose first packet was held up has its sound and its delay back i
   expect stage.marks[3000..] == List.filled(3000, Mark.arrived)
   expect stage.pack.player.delay() == 56 + 32 * cushion
 }
+
+type Cushion = Int where 0 <= it <= 8
+type HoldUp = Int where 0 <= it <= 3000
+
+test "however long the first packet is held up, the singer soon hears every block" (
+  cushion: Cushion,
+  held_up: HoldUp,
+  has_backlog: Bool,
+) {
+  var stage = Stage(if cushion == 0 { Sender(40, [4]) } else { new_sender(cushion) })
+  hold_up_first(edit stage, held_up, has_backlog)
+  var lag = held_up
+  for _ in 0..turns_per_second + 10 {
+    answer = stage.play() else panic("a whole packet has an answer")
+    expect 0 <= answer - cushion <= lag
+    lag = answer - cushion
+  }
+
+  expect stage.marks.last() == :arrived
+
+  // A packet that's no later than the cushion allows is an ordinary one, and mustn't cost a block.
+  if held_up <= cushion {
+    expect not stage.marks[2 * held_up + cushion..].has(:concealed)
+    expect lag == 0 or stage.pack.trim() == 200
+  } else {
+    expect lag == 0
+  }
+}
