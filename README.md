@@ -150,9 +150,6 @@ behind, and following it would leave its lag in the singer's ears. The clocks dr
 so mend the link, and then begin a new run. A link that slips by just one turn and stays there
 can't be told from a fast clock, and is followed.
 
-The first packet that a player accepts fixes its turns. If that one was held up, all the sound is that
-much later than `delay()` says. The answers are then above the cushion, and trimming takes the lag out.
-
 A protected packet's format is at the top of codec/bundles.stet.
 
 ## Keeping the sound on
@@ -178,6 +175,14 @@ For each arrival:
    to keep them out.** One that got in first would fix the turns, and shut out the new sender.
 2. If its run is higher, keep that run, and call `restart` on the receiver or the player.
 3. Decode or offer its packet.
+
+**Catching up.** The first packet after a start or a restart fixes the turns. If it was held up, the
+sound is that much later than `delay()` says, or every later packet is refused as `:early`.
+- **A player.** If a packet's answer is more than twice the cushion, and the last second's highest was
+  too, restart the player and offer that packet again at once. Count answers and seconds as in Trimming
+  the clock, even on a plain link. Less lag than that is trimmed out, at a turn in 7 seconds or better.
+- **A receiver.** If a packet is `:early` and `receiver.missed` is 1,500 or more, restart the receiver
+  and decode that packet again at once.
 
 Never restart because of silence or late packets: if the link has fallen behind, its lag would stay in
 the singer's ears. demo/belt_packs.stet hosts a receiver this way, and demo/player_packs.stet a player.

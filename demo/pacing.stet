@@ -1,4 +1,4 @@
-// Keeps a player in pace with the desk, by README.md's "Trimming the clock".
+// Keeps a player in pace with the desk, by README.md's "Trimming the clock" and "Catching up".
 import ./band { turns_per_second }
 
 // A clock's drift only shows once it has taken a turn off the answers, so that turn has to be
@@ -13,6 +13,7 @@ pub type Pace {
   pub readonly trim: Int = 0,
 
   has_been_slowed: Bool = false,
+  was_far_behind: Bool = false,
 
   // These are of the second so far. Packets that were held up get lower answers.
   blocks: Size = 0,
@@ -25,6 +26,15 @@ pub fn Pace.restart(edit self) { self = Pace { has_been_slowed: @has_been_slowed
 
 pub fn Pace.note(edit self, answer: Int) { @highest = max(@highest else answer, answer) }
 
+// Whether to restart the player on the packet that got this answer. It waits for a second to end,
+// so that a backlog which is still landing doesn't fix the new turns.
+pub fn Pace.should_catch_up(self, answer: Int, cushion: Size) -> Bool {
+  @was_far_behind and is_far_behind(answer, cushion)
+}
+
+// A restart costs blocks. So lag that an ordinary late packet can cause is trimmed out instead.
+fn is_far_behind(answer: Int, cushion: Size) -> Bool { answer > 2 * cushion }
+
 pub fn Pace.count_block(edit self, cushion: Size) {
   @blocks += 1
   if @blocks == turns_per_second { @end_second(cushion) }
@@ -33,7 +43,8 @@ pub fn Pace.count_block(edit self, cushion: Size) {
 // Each trim replaces the last. Trims that were added up would overshoot.
 fn Pace.end_second(edit self, cushion: Size) {
   trim = @next_trim(cushion)
-  self = Pace { trim, has_been_slowed: @has_been_slowed or trim < 0 }
+  was_far_behind = @highest is some(highest) and is_far_behind(highest, cushion)
+  self = Pace { trim, has_been_slowed: @has_been_slowed or trim < 0, was_far_behind }
 }
 
 fn Pace.next_trim(self, cushion: Size) -> Int {

@@ -14,6 +14,15 @@ pub fn PlayerPack.trim(self) -> Int { @pace.trim }
 pub fn PlayerPack.offer(edit self, landed: [u8]) -> Int? {
   claim never allocates
 
+  // Within a run, it keeps its turns, or else moves them so that this packet is heard sooner.
+  claim if @run == old @run and old @player.delay() is not none {
+    @player.delay() == old @player.delay()
+  }
+
+  claim if @run == old @run and result is some(answer) {
+    (old self).first_answer(landed) is some(first) and answer <= first
+  }
+
   arrival = try arrivals.open(landed)
   if arrival.run < @run { return none }
   if arrival.run > @run {
@@ -21,7 +30,12 @@ pub fn PlayerPack.offer(edit self, landed: [u8]) -> Int? {
     @restart()
   }
 
-  answer = try answer_to(edit @player, arrival.packet)
+  var answer = try answer_to(edit @player, arrival.packet)
+  if @pace.should_catch_up(answer, @cushion()) {
+    @restart()
+    answer = try answer_to(edit @player, arrival.packet)
+  }
+
   @pace.note(answer)
   answer
 }
@@ -43,6 +57,12 @@ fn PlayerPack.restart(edit self) {
 fn PlayerPack.cushion(self) -> Size {
   delay = @player.delay() else return 0
   (delay - earpiece.delay) / block_size
+}
+
+// What the player would answer if it were left alone. Only a claim calls this.
+fn PlayerPack.first_answer(self, landed: [u8]) -> Int? {
+  var player = copy @player
+  answer_to(edit player, (try arrivals.open(landed)).packet)
 }
 
 // Offers a packet, and returns how many blocks come before its own, even if it's early or late.
