@@ -107,3 +107,20 @@ test "whatever has happened at the desk, every arrival that's on time is played"
     }
   }
 }
+
+test "any one flipped bit costs one block, and a restarted sender is still found" {
+  set_time_limit(120s)
+  var desk = Desk(new_sender(), Flash.blank()), pack = BeltPack(0)
+  sent = send(edit desk, 4501)
+  desk.restart(new_sender())
+  restarted = send(edit desk, 3000)
+
+  pack.play_all(sent[..1500])
+  for bit in 0..8 * sent[1500].size {
+    var struck = copy pack, damaged = copy sent[1500]
+    damaged[bit / 8] ^= u8(1) << (bit % 8)
+    _ = struck.play(damaged)
+    struck.play_all(sent[1501..])
+    struck.play_all(restarted)
+  }
+}
