@@ -23,8 +23,8 @@ None.
     later packet as it would have been.
 11. A change of guarantee never interrupts anyone's sound.
 12. For a host that follows README.md, clocks up to 100 ppm apart cost no block on a protected link.
-13. For such a host, no power cut, missed turn or held-up first packet silences a singer for more than
-    two seconds, once whole packets are coming on time.
+13. For such a host, no power cut, missed turn, held-up first packet or damaged arrival silences a
+    singer for more than two seconds, once whole packets are coming on time.
 14. Getting the sound back never adds lag, and allocates nothing.
 
 ## Other rules

@@ -154,7 +154,8 @@ A protected packet's format is at the top of codec/bundles.stet.
 
 ## Keeping the sound on
 A belt pack can't tell a desk that has stopped and started from a link that has fallen behind, and
-mustn't guess. So the desk sends the number of its **run** beside each packet.
+mustn't guess. So the desk sends the number of its **run** beside each packet. An **arrival** is 4
+bytes of run, the packet, and 4 bytes of CRC-32 over both, as in demo/arrivals.stet.
 
 **The desk's rule: in a run, one sender encodes once for every turn. If it can't, begin a new run.**
 demo/desks.stet keeps it.
@@ -171,10 +172,11 @@ few packets after it.
 
 **Restarting a belt pack.** It keeps the highest run that it has seen, from 0 when it's switched on.
 For each arrival:
-1. If its run is lower, drop it. **An old sender's packets can land after a restart, and it's your job
+1. If it has no packet or its CRC-32 is wrong, drop it. A packet's own checksum doesn't cover the run.
+2. If its run is lower, drop it. **An old sender's packets can land after a restart, and it's your job
    to keep them out.** One that got in first would fix the turns, and shut out the new sender.
-2. If its run is higher, keep that run, and call `restart` on the receiver or the player.
-3. Decode or offer its packet.
+3. If its run is higher, keep that run, and call `restart` on the receiver or the player.
+4. Decode or offer its packet.
 
 **Catching up.** The first packet after a start or a restart fixes the turns. If it was held up, the
 sound is that much later than `delay()` says, or every later packet is refused as `:early`.
