@@ -1,11 +1,14 @@
 // Sends four personal mixes over one link, first with no losses and then with some, and reports
-// what each musician gets. Then compares a plain link and a protected one on a poor radio.
-import earpiece { Block, Mark, Player, Sender, block_size }
+// what each musician gets. Then compares a plain link and a protected one on a poor radio, and
+// shows the hosts getting over other mishaps.
+import earpiece { Block, Mark, Sender, block_size }
 import random
 import ./band { Faders, turns_per_second }
 import ./belt_packs { BeltPack }
 import ./desks { Desk, Flash }
+import ./mishaps { Mishap }
 import ./pacing
+import ./player_packs { PlayerPack }
 import ./radio { Radio }
 
 const packet_size = 128
@@ -84,25 +87,22 @@ fn perform(turns: Size, loss: F64) -> List<Take> {
 
 // Each musician has a player, and their own path from the desk.
 fn broadcast(take sender: Sender, turns: Size) -> List<Take> {
-  var players = List.filled_by(musicians.size, feed => Player(feed))
+  var desk = Desk(sender, Flash.blank())
+  var packs = List.filled_by(musicians.size, feed => PlayerPack(feed))
   var radios = List.filled_by(musicians.size, feed => Radio(seed: feed))
-  var packet = List.filled(sender.packet_size, u8(0))
   var takes = List.filled(musicians.size, Take {})
   for turn in 0..turns {
     blocks = musicians.map(musician => mixed_block(musician.faders, turn))
-    sender.encode(blocks, edit packet)
-    for feed, edit player in players {
-      for landed in radios[feed].carry(packet) {
-        _ = player.offer(landed) catch :late(_) {}
-      }
-
-      (block, mark) = player.take_block()
+    desk.encode(turn, blocks)
+    for feed, edit pack in packs {
+      for landed in radios[feed].carry(desk.arrival) { _ = pack.offer(landed) }
+      (block, mark) = pack.take_block()
 
       takes[feed].sent.extend(blocks[feed])
       takes[feed].heard.extend(block)
 
       // The first blocks are from before the sender started.
-      if turn >= sender.cushion() { takes[feed].marks.push(mark) }
+      if turn >= desk.sender.cushion() { takes[feed].marks.push(mark) }
     }
   }
 
@@ -151,6 +151,15 @@ fn print_broadcast(title: Str, take sender: Sender) {
   }
 }
 
+fn print_mishaps() {
+  Console.print("\nThe {mishaps.seconds} seconds after a mishap, with cushion {mishaps.cushion}")
+  print_row(["concealed", "answers", "  mishap    "])
+  for mishap in Mishap.all {
+    outcome = mishap.rehearse()
+    print_row(["{outcome.concealed}", "{outcome.lowest} to {outcome.highest}", "  {mishap.title}"])
+  }
+}
+
 fn main() {
   clean = perform(2 * turns_per_second, loss: 0.0)
   lossy = perform(2 * turns_per_second, loss: 0.01)
@@ -176,4 +185,5 @@ fn main() {
   )
   print_broadcast("Plain", plain_sender())
   print_broadcast("Protected", protected_sender())
+  print_mishaps()
 }

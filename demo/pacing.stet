@@ -1,4 +1,7 @@
 // Keeps a player in pace with the desk, by README.md's "Trimming the clock" and "Catching up".
+
+part in_pace
+
 import ./band { turns_per_second }
 
 // A clock's drift only shows once it has taken a turn off the answers, so that turn has to be
