@@ -1,5 +1,5 @@
 // Runs the demo's desk and player for minutes on end, with clocks that are up to 100 ppm apart.
-import earpiece { Sender }
+import earpiece { Mark, Sender }
 import random
 import /demo/pacing
 import /demo/stages { Stage }
@@ -82,6 +82,37 @@ fn check_dropout(ppm_fast: Int, seconds: Size) {
   }
 }
 
+// The link has worked for half a minute, and then has every packet late for a minute. Returns the
+// marks from when it slipped.
+fn marks_behind(ppm_fast: Int, turns_late: Size) -> List<Mark> {
+  cushion = pacing.cushion_for(repair: 1, most_turns_late: 3)
+  var stage = Stage(Sender.protected(88, [4], cushion, repair: 1), ppm_fast)
+  for _ in 0..45_000 { _ = stage.play() }
+  stage.marks.clear()
+
+  var backlog = Deque<List<u8>>()
+  for _ in 0..90_000 {
+    backlog.push_back(stage.send())
+    if backlog.size > turns_late and backlog.pop_front() is some(arrival) {
+      _ = stage.pack.offer(arrival)
+    }
+
+    stage.end_turn()
+  }
+
+  stage.marks
+}
+
+fn check_slips(ppm_fast: Int) {
+  if marks_behind(ppm_fast, turns_late: 3).has(:concealed) {
+    panic("{ppm_fast} ppm fast: lateness that the cushion allows has cost a block")
+  }
+
+  if marks_behind(ppm_fast, turns_late: 8)[8..].has(:arrived) {
+    panic("{ppm_fast} ppm fast: a link that has fallen behind is followed")
+  }
+}
+
 fn main() {
   for ppm_fast in [100, -100] { check_single_losses(ppm_fast) }
   for ppm_fast in [100, 20, 0, -100] {
@@ -91,5 +122,6 @@ fn main() {
   for seed in 0..90 { check_drawn_link(seed) }
   for ppm_fast in [100, 20, 0, -100] {
     for seconds in [1, 5, 10, 30] { check_dropout(ppm_fast, seconds) }
+    check_slips(ppm_fast)
   }
 }
