@@ -1,7 +1,10 @@
 # Notes
 
 ## Open questions
-None.
+1. Rule 12 can't hold while no packet is on time, since a belt pack can't then tell its drift from a
+   link that has fallen behind. The demo's doesn't guess. So a singer can be left silent until the desk
+   begins a new run, after five seconds or so of a link that was behind, or of a dropout before a fast
+   clock's first trim. Is that enough, or should a belt pack be able to ask the desk for a new run?
 
 ## Rules that must always hold
 1. Every singer hears their mix the same exact number of samples late, and that never changes.

@@ -142,13 +142,17 @@ one's trim from its highest answer. **A trim is from the clock's own rate, and r
 | Above the cushion | 200 ppm faster |
 | The cushion | None |
 | The cushion less 1 | 200 ppm slower |
-| Lower still | None |
-| There was no answer | 100 ppm slower if the clock has been slowed since the belt pack was switched on, or else none |
+| From 0 to the cushion less 2, or there was no answer | 100 ppm slower for a fast clock, or else none |
+| Under 0, so the link has fallen behind | 100 ppm faster for a slow clock, or else none |
 
-The rule needs one of each second's packets to be on time. "Lower still" is a link that has fallen
-behind, and following it would leave its lag in the singer's ears. The clocks drift freely meanwhile,
-so mend the link, and then begin a new run. A link that slips by just one turn and stays there
-can't be told from a fast clock, and is followed.
+A clock counts as fast if it has ever been slowed since the belt pack was switched on, and as slow if
+it has only been sped up. The rule keeps pace for as long as each second has a packet that's on time.
+Without those, a belt pack can't tell its own drift from the link's lateness:
+- It rides out a dropout of five seconds, and a longer one unless its clock is fast and hasn't yet
+  been slowed. Then it may need a new run (see below).
+- It doesn't follow a link that has fallen behind, since the lag would stay in the singer's ears. Mend
+  the link, and then begin a new run. A slow clock that doesn't count as one still drifts towards it.
+- If every packet stays late by no more than the cushion, it may take on that lag for as long as they do.
 
 A protected packet's format is at the top of codec/bundles.stet.
 
@@ -182,7 +186,8 @@ For each arrival:
 sound is that much later than `delay()` says, or every later packet is refused as `:early`.
 - **A player.** If a packet's answer is more than twice the cushion, and the last second's highest was
   too, restart the player and offer that packet again at once. Count answers and seconds as in Trimming
-  the clock, even on a plain link. Less lag than that is trimmed out, at a turn in 7 seconds or better.
+  the clock, even on a plain link. Lower answers are left to the trim, which takes a turn of lag out
+  in 7 seconds or less, and loses no block.
 - **A receiver.** If a packet is `:early` and `receiver.missed` is 1,500 or more, restart the receiver
   and decode that packet again at once.
 
@@ -199,9 +204,12 @@ have only 16 bits. The demo's link has neither.
     stet build bench/main.stet -o tmp/bench && tmp/bench 60
 
 The demo sends four mixes of a made-up band, and prints each one's delay, bits and noise. It then
-compares a plain and a protected link on a radio that loses and shuffles packets. The benchmark times
-60 seconds of sound on both. On one core of a Xeon server, eight feeds took about 4 µs to send and
-0.2 µs each to play, or 0.3 µs with a repair of 1, out of the 667 µs that a packet lasts.
+compares a plain and a protected link on a radio that loses and shuffles packets. Last, it shows what
+drifting clocks, a power cut, missed turns, a held-up start and a damaged arrival cost a singer.
+
+The benchmark times 60 seconds of sound on both kinds of link. On one core of a Xeon server, eight
+feeds took about 4 µs to send and 0.2 µs each to play, or 0.3 µs with a repair of 1, out of the 667 µs
+that a packet lasts.
 
 ## Limits
 These are the worst cases that have been measured, with one feed alone at exactly its guarantee.
@@ -231,9 +239,9 @@ Mutes and unmutes, tried at 3 to 6 bits, have stayed within the figures for no l
 ## What's proved
 The laws about several calls are in proved.stet and proved_repairs.stet, and call the real functions.
 The proofs leave three things to your program:
-- **Keeping time.** They count turns, and know nothing of clocks. So the advice above on choosing a
-  cushion and trimming a clock isn't proved. If the first packet after a start or a restart was held
-  up, all the sound is that much later.
+- **Keeping time.** They count turns, and know nothing of clocks. If the first packet after a start or
+  a restart was held up, all the sound is that much later until you catch up. Of the rules for hosts,
+  only what's under The demo's hosts is proved.
 - **Keeping out other senders.** A packet doesn't say who sent it. Another desk's can be played in
   place of your own, unless its cushion or repair differs.
 - **Keeping out packets that are 22 seconds (33,000 turns) or more out of turn.** Packet numbers wrap,
@@ -315,7 +323,19 @@ The proofs leave three things to your program:
   `clip` never allocate.
 - No sound and no packet can make either end panic.
 
+**The demo's hosts**
+- Within a run, no arrival makes either belt pack move its turns later. A trim can, as said above.
+- In a model of the clocks that goes a second at a time, a belt pack that starts at the cushion stays
+  within a third of a turn of it for good, and never restarts. The clocks may wander up to 100 ppm
+  apart, and each second has a packet that's on time. That this costs no block is only tested.
+- Making up for missed turns, following a new run, catching up and trimming never allocate. Making a
+  new sender does.
+
 ## What's only tested
+- With the demo's hosts, every packet that's on time is played after a power cut, a restart or missed
+  turns. A damaged arrival or an old sender's is as good as lost. After a held-up first packet, the
+  sound is back in about a second.
+- What trimming does in a dropout of up to 30 seconds, and on a link whose packets are all late.
 - The packets and the sound that's heard match a plain version of the codec (tests/plain.tests), on
   up to 255 feeds or 400 packets, through mutes, losses, damage, late joins and restarts. That
   covers the choice of modes and steps, the sums that turn a difference into a code and back, how a

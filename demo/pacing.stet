@@ -11,11 +11,19 @@ pub fn cushion_for(repair: Size, most_turns_late: Size) -> Int { repair + most_t
 // How far apart the two clocks may be, in parts in a million.
 const max_drift = 100
 
+// What the trims so far have shown of the belt pack's clock.
+type Tendency = unknown | slow | fast
+
+// A fast clock is sped up too, when it has lag to lose, so that doesn't make it a slow one.
+fn Tendency.after(self, trim: Int) -> Tendency {
+  if trim < 0 { :fast } else if trim > 0 and self == :unknown { :slow } else { self }
+}
+
 pub type Pace {
   // How much faster than by itself the clock should run, in parts in a million.
   pub readonly trim: Int = 0,
 
-  has_been_slowed: Bool = false,
+  tendency: Tendency = :unknown,
   was_far_behind: Bool = false,
 
   // These are of the second so far. Packets that were held up get lower answers.
@@ -25,7 +33,7 @@ pub type Pace {
 
 pub fn Pace.new() -> Pace { Pace {} }
 
-pub fn Pace.restart(edit self) { self = Pace { has_been_slowed: @has_been_slowed } }
+pub fn Pace.restart(edit self) { self = Pace { tendency: @tendency } }
 
 pub fn Pace.note(edit self, answer: Int) { @highest = max(@highest else answer, answer) }
 
@@ -47,18 +55,23 @@ pub fn Pace.count_block(edit self, cushion: Size) {
 fn Pace.end_second(edit self, cushion: Size) {
   trim = @next_trim(cushion)
   was_far_behind = @highest is some(highest) and is_far_behind(highest, cushion)
-  self = Pace { trim, has_been_slowed: @has_been_slowed or trim < 0, was_far_behind }
+  self = Pace { trim, tendency: @tendency.after(trim), was_far_behind }
 }
 
 fn Pace.next_trim(self, cushion: Size) -> Int {
   // A plain link has one clock.
   if cushion == 0 { return 0 }
 
-  // A clock that's known to be fast mustn't get ahead while nothing comes. That would look like a
-  // link that has fallen behind, whereas a clock that's behind can always catch up.
-  highest = @highest else return if @has_been_slowed { -max_drift } else { 0 }
-  if highest > cushion { return 2 * max_drift }
+  match @highest {
+    some(highest) if highest > cushion => 2 * max_drift
+    some(highest) if highest == cushion => 0
+    some(highest) if highest == cushion - 1 => -2 * max_drift
 
-  // Anything lower is a link that has fallen behind, whose lag would stay in the singer's ears.
-  if highest == cushion - 1 { -2 * max_drift } else { 0 }
+    // The link has fallen behind. A slow clock mustn't drift after it, or its lag would be heard.
+    some(highest) if highest < 0 => if @tendency == :slow { max_drift } else { 0 }
+
+    // The second said nothing of the clock. A fast one mustn't get ahead, which would look like a
+    // link that has fallen behind, whereas one that's behind can always catch up.
+    else => if @tendency == :fast { -max_drift } else { 0 }
+  }
 }

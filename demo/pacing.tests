@@ -10,10 +10,23 @@ fn Pace.after_second(edit self, cushion: Size, answers: [Int]) -> Int {
   @trim
 }
 
-test "each second's highest answer sets the trim, by README.md's figures" {
-  var pace = Pace()
-  for (highest, trim) in [(4, 0), (5, 200), (40, 200), (3, -200), (3, -200), (2, 0), (-1, 0)] {
-    expect pace.after_second(cushion: 4, answers: [highest - 1, highest, highest - 2]) == trim
+test "each second's highest answer sets the trim, by README.md's table" {
+  // The trims are for a clock that has been left alone, sped up and slowed.
+  (highest, trims) = each(
+    (40, [200, 200, 200]),
+    (5, [200, 200, 200]),
+    (4, [0, 0, 0]),
+    (3, [-200, -200, -200]),
+    (2, [0, 0, -100]),
+    (0, [0, 0, -100]),
+    (-1, [0, 100, 0]),
+  )
+
+  for column, earlier in [4, 5, 3] {
+    var pace = Pace()
+    _ = pace.after_second(cushion: 4, answers: [earlier])
+    answers = [highest - 1, highest, highest - 2]
+    expect pace.after_second(4, answers) == trims[column]
   }
 }
 
