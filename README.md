@@ -148,7 +148,7 @@ one's trim from its highest answer. **A trim is from the clock's own rate, and r
 A clock counts as fast if it has ever been slowed since the belt pack was switched on, and as slow if
 it has only been sped up. The rule keeps pace for as long as each second has a packet that's on time.
 Without those, a belt pack can't tell its own drift from the link's lateness:
-- It rides out a dropout of five seconds, and a longer one unless its clock is fast and hasn't yet
+- It rides out a dropout of four seconds, and a longer one unless its clock is fast and hasn't yet
   been slowed. Then it may need a new run (see below).
 - It doesn't follow a link that has fallen behind, since the lag would stay in the singer's ears. Mend
   the link, and then begin a new run. A slow clock that doesn't count as one still drifts towards it.
@@ -171,8 +171,8 @@ demo/desks.stet keeps it.
   sound, and begin a new run with the same sender.
 
 Its limit is that the stored number must never go back or wrap. If it's lost, as with a new desk,
-switch every belt pack off and on. Silence also takes time to encode, so a long gap holds up the first
-few packets after it.
+switch every belt pack off and on. Silence also takes time to encode, which holds up the first packets
+after a gap: by 0.6% of its length with eight feeds, and about 16% on the largest link.
 
 **Restarting a belt pack.** It keeps the highest run that it has seen, from 0 when it's switched on.
 For each arrival:

@@ -19,8 +19,12 @@ pub fn PlayerPack.offer(edit self, landed: [u8]) -> Int? {
     @player.delay() == old @player.delay()
   }
 
-  claim if @run == old @run and result is some(answer) {
-    (old self).first_answer(landed) is some(first) and answer <= first
+  claim if @run == old @run {
+    if (old self).first_answer(landed) is some(first) {
+      result is some(answer) and answer <= first
+    } else {
+      identical(self, old self)
+    }
   }
 
   arrival = try arrivals.open(landed)
@@ -59,10 +63,13 @@ fn PlayerPack.cushion(self) -> Size {
   (delay - earpiece.delay) / block_size
 }
 
-// What the player would answer if it were left alone. Only a claim calls this.
+// What the player would answer to an arrival of this run, if it were left alone. Only a claim calls
+// this.
 fn PlayerPack.first_answer(self, landed: [u8]) -> Int? {
+  arrival = try arrivals.open(landed)
+  if arrival.run != @run { return none }
   var player = copy @player
-  answer_to(edit player, (try arrivals.open(landed)).packet)
+  answer_to(edit player, arrival.packet)
 }
 
 // Offers a packet, and returns how many blocks come before its own, even if it's early or late.

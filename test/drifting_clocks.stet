@@ -68,10 +68,10 @@ fn check_drawn_link(seed: Int) {
   })
 }
 
-// The link has worked for half a minute, and then loses everything for a while.
-fn check_dropout(ppm_fast: Int, seconds: Size) {
+// The link has worked for some seconds, and then loses everything for a while.
+fn check_dropout(ppm_fast: Int, seconds: Size, worked: Size = 30) {
   var stage = Stage(Sender.protected(88, [4], cushion: 2, repair: 1), ppm_fast)
-  for _ in 0..45_000 { _ = stage.play() }
+  for _ in 0..1500 * worked { _ = stage.play() }
   stage.lose(1500 * seconds)
   for _ in 0..3000 { _ = stage.play() }
   stage.marks.clear()
@@ -123,5 +123,10 @@ fn main() {
   for ppm_fast in [100, 20, 0, -100] {
     for seconds in [1, 5, 10, 30] { check_dropout(ppm_fast, seconds) }
     check_slips(ppm_fast)
+  }
+
+  // The first of these come before the clock's first trim.
+  for ppm_fast in [100, -100] {
+    for worked in 1..=6 { check_dropout(ppm_fast, 4, worked) }
   }
 }
