@@ -152,7 +152,7 @@ Without those, a belt pack can't tell its own drift from the link's lateness:
   been slowed. Then it may need a new run (see below).
 - It doesn't follow a link that has fallen behind, since the lag would stay in the singer's ears. Mend
   the link, and then begin a new run. A slow clock that doesn't count as one still drifts towards it.
-- If every packet stays late by no more than the cushion, it may take on that lag for as long as they do.
+- If every packet stays late by no more than the cushion, it may take on that lag while that lasts.
 
 A protected packet's format is at the top of codec/bundles.stet.
 
@@ -325,9 +325,10 @@ The proofs leave three things to your program:
 
 **The demo's hosts**
 - Within a run, no arrival makes either belt pack move its turns later. A trim can, as said above.
-- In a model of the clocks that goes a second at a time, a belt pack that starts at the cushion stays
-  within a third of a turn of it for good, and never restarts. The clocks may wander up to 100 ppm
-  apart, and each second has a packet that's on time. That this costs no block is only tested.
+- In a model of the clocks that goes a second at a time, a belt pack that starts at the cushion never
+  drifts a third of a turn beyond the range that gives that answer, and never restarts. The clocks may
+  wander up to 100 ppm apart, and each second has a packet that's on time. Counting the seconds, finding
+  their highest answers, and that no block is lost, are only tested.
 - Making up for missed turns, following a new run, catching up and trimming never allocate. Making a
   new sender does.
 
