@@ -1,11 +1,5 @@
 # Notes
 
-## Open questions
-1. Rule 12 can't hold while no packet is on time, since a belt pack can't then tell its drift from a
-   link that has fallen behind. The demo's doesn't guess. So a singer can be left silent until the desk
-   begins a new run, after five seconds or so of a link that was behind, or of a dropout before a fast
-   clock's first trim. Is that enough, or should a belt pack be able to ask the desk for a new run?
-
 ## Rules that must always hold
 1. Every singer hears their mix the same exact number of samples late, and that never changes.
    It's the same before, during and after a fade. Once a player's turns are fixed, no loss, repair,
@@ -25,7 +19,8 @@
 10. A change of guarantee that's refused, or that sets the value a feed already has, leaves every
     later packet as it would have been.
 11. A change of guarantee never interrupts anyone's sound.
-12. For a host that follows README.md, clocks up to 100 ppm apart cost no block on a protected link.
+12. For a host that follows README.md, clocks up to 100 ppm apart cost no block on a protected link,
+    while each second has a packet that's on time.
 13. For such a host, no power cut, missed turn, held-up first packet or damaged arrival silences a
     singer for more than two seconds, once whole packets are coming on time.
 14. Getting the sound back never adds lag, and allocates nothing.

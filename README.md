@@ -192,7 +192,10 @@ sound is that much later than `delay()` says, or every later packet is refused a
   and decode that packet again at once.
 
 Never restart because of silence or late packets: if the link has fallen behind, its lag would stay in
-the singer's ears. demo/belt_packs.stet hosts a receiver this way, and demo/player_packs.stet a player.
+the singer's ears. A belt pack doesn't ask for a new run either. If one has been left silent, begin a
+new run at the desk, or switch that belt pack off and on.
+
+demo/belt_packs.stet hosts a receiver this way, and demo/player_packs.stet a player.
 
 A player's `restart` also forgets the cushion, the repair and all that's held. Without it, a new
 sender's packets are taken for the old one's, unless its cushion or repair differs. It's also your job
