@@ -1,12 +1,14 @@
 import earpiece { Sender, block_size }
+import ../tests/sounds
 import ./desks { Desk, Flash }
 
 fn new_sender() -> Sender { Sender(40, [4]) }
 
-// The desk's next arrivals, with no turn missed.
-fn send(edit desk: Desk, turns: Size) -> List<List<u8>> {
-  List.filled_by(turns, _ => {
-    desk.encode(desk.next_turn else 0, [[1000; block_size]])
+// The desk's next arrivals of a steady sound, after it has missed so many turns.
+fn send(edit desk: Desk, turns: Size, sample: i16 = 1000, missed: Size = 0) -> List<List<u8>> {
+  first = (desk.next_turn else 0) + missed
+  List.filled_by(turns, turn => {
+    desk.encode(first + turn, [[sample; block_size]])
     copy desk.arrival
   })
 }
@@ -123,4 +125,30 @@ test "any one flipped bit costs one block, and a restarted sender is still found
     struck.play_all(sent[1501..])
     struck.play_all(restarted)
   }
+}
+
+// Plays arrivals of a steady 500, and expects just the filters' delay of silence before the sound.
+fn BeltPack.expect_clean_start(edit self, sent: [List<u8>]) {
+  heard = sounds.joined(sent.map(arrival => @play(arrival)))
+  expect heard == sounds.delayed(List.filled(32 * sent.size, 500), 24)
+}
+
+test "the sound is back at once after missed turns, in the same run or a new one" {
+  (missed, run, number) = each((1500, 1, 1600), (1501, 2, 104))
+  var desk = Desk(Sender(72, [15]), Flash.blank()), pack = BeltPack(0)
+  pack.play_all(send(edit desk, 100, sample: 500))
+  for _ in 0..missed { pack.refuse([]) }
+
+  sent = send(edit desk, 100, sample: 500, missed: missed)
+  expect sent[0].le32(0) == u32(run) and sent[0].le16(4) == u16(number)
+  pack.expect_clean_start(sent)
+}
+
+test "a receiver is silent on a protected link, and finds a plain one that follows it" {
+  var desk = Desk(Sender.protected(152, [15], cushion: 2, repair: 1), Flash.blank())
+  var pack = BeltPack(0)
+  for arrival in send(edit desk, 3000, sample: 500) { expect pack.play(arrival) == [0; block_size] }
+
+  desk.restart(Sender(72, [15]))
+  pack.expect_clean_start(send(edit desk, 100, sample: 500))
 }

@@ -1,4 +1,4 @@
-import earpiece { block_size }
+import earpiece { Mark, block_size }
 import ./stages { Stage }
 
 fn ramp_from(start: Int) -> Block {
@@ -70,4 +70,19 @@ test "a new run plays nothing from before its gap" {
     expect stage.play([0; block_size]) == 4
     expect stage.heard == [0; block_size]
   }
+}
+
+test "a gap across the wrap of packet numbers costs only the turns that were missed" {
+  set_time_limit(120s)
+  var stage = Stage(new_sender(cushion: 2))
+  for _ in 0..65_400 { expect stage.play() == 2 }
+  stage.miss(300)
+  expect stage.play() == 2
+
+  // The packet's number comes after the run and a protected packet's 3 bytes of header.
+  expect stage.desk.arrival.le32(0) == 1 and stage.desk.arrival.le16(7) == 164
+  for _ in 1..100 { expect stage.play() == 2 }
+  expect stage.marks[2..65_402].all(mark => mark == :arrived)
+  expect stage.marks[65_402..65_701].all(mark => mark == :concealed)
+  expect stage.marks[65_701..] == [Mark.repaired] + List.filled(98, Mark.arrived)
 }

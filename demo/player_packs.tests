@@ -7,6 +7,9 @@ fn new_sender(cushion: Int, repair: Int = 1) -> Sender {
   Sender.protected(8 + 40 * (repair + 1), [4], cushion, repair)
 }
 
+// This one has a feed at 15 bits.
+fn clear_sender() -> Sender { Sender.protected(152, [15], cushion: 2, repair: 1) }
+
 test "with clocks that agree, a player needs no trim and hides a lost packet" {
   var stage = Stage(new_sender(cushion: 2))
   for turn in 0..3 * turns_per_second {
@@ -48,6 +51,45 @@ test "a player's clock doesn't follow a link that has fallen behind" {
   }
 
   expect stage.play() == 6
+}
+
+test "a belt pack joins in the middle of a run, and gives no answer to a repeat" {
+  var stage = Stage(clear_sender())
+  for _ in 0..2 { stage.desk.restart(clear_sender()) }
+  stage.lose(1000)
+  expect stage.desk.arrival.le32(0) == 3
+
+  stage.pack = PlayerPack(0)
+  stage.marks.clear()
+  for _ in 0..3000 {
+    arrival = stage.send()
+    expect stage.pack.offer(arrival) == 2
+    expect stage.pack.offer(arrival) is none
+    stage.end_turn()
+    expect stage.pack.trim() == 0
+  }
+
+  expect stage.marks == [Mark.concealed, :repaired] + List.filled(2998, Mark.arrived)
+}
+
+test "a fast clock that a dropout left silent is back after a new run, or when switched on again" {
+  set_time_limit(120s)
+  var stage = Stage(clear_sender(), ppm_fast: 100)
+  for _ in 0..1500 { _ = stage.play() }
+  stage.lose(45_000)
+  stage.marks.clear()
+  for _ in 0..3000 {
+    expect stage.play() == -3
+    expect stage.pack.trim() == 0
+  }
+
+  expect stage.marks.all(mark => mark == :concealed)
+
+  has_new_run = each(true, false)
+  if has_new_run { stage.desk.restart(clear_sender()) } else { stage.pack = PlayerPack(0) }
+  stage.marks.clear()
+  for _ in 0..3000 { expect stage.play() == 2 }
+  expect not stage.marks[..2].has(:arrived) and stage.marks[2..].all(mark => mark == :arrived)
 }
 
 // Packet 0 lands so many turns late. Those between are lost, or else land just after it.

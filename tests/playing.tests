@@ -142,6 +142,21 @@ test "a damaged packet or a missing feed is refused, and fixes nothing" {
   expect player.take_block() == ([0; 32], :concealed)
 }
 
+test "a link with no feeds can be made, and nobody can play it" {
+  expect Sender.protected(21, [], cushion: 2, repair: 1) fails :packet_too_small(22)
+  var plain = Sender(7, []), protected = Sender.protected(22, [], cushion: 2, repair: 1)
+  var plain_packet = [u8(0); 7], protected_packet = [u8(0); 22]
+  plain.encode([], edit plain_packet)
+  protected.encode([], edit protected_packet)
+
+  var player = Player(0), receiver = Receiver(0)
+  expect player.offer(plain_packet) fails :no_such_feed
+  expect player.offer(protected_packet) fails :no_such_feed
+  expect player.delay() is none
+  expect receiver.decode(plain_packet) fails :no_such_feed
+  expect receiver.decode(protected_packet) fails :damaged
+}
+
 // Sends a soft tone and loud noise, and mutes the tone before packet 10.
 fn send_with_mute(take sender: Sender) -> List<List<u8>> {
   tone = sounds.in_blocks(List.filled_by(32 * 40, at => sounds.sine(440.0, 100.0, at)))
@@ -175,3 +190,4 @@ test "a player plays a plain link as a receiver does" {
 
 expect "{OfferRefusal.early(32)}" == "the packet is 32 turns early"
 expect "{OfferRefusal.late(1)}" == "the packet is 1 turn late"
+expect "{OfferRefusal.no_such_feed}" == "the link doesn't have this feed"

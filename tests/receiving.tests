@@ -206,6 +206,8 @@ test "a packet is only played in its own turn" {
 
 expect "{Refusal.late(1)}" == "the packet is 1 turn late"
 expect "{Refusal.early(2)}" == "the packet is 2 turns early"
+expect "{Refusal.no_such_feed}" == "the link doesn't have this feed"
+expect "{Refusal.damaged}" == "the packet is damaged"
 
 test "stray packets change nothing that's heard" (strays: List<(u8, u8)>) {
   packets = send_alone(sounds.blocks(:chord, 12), 4)
@@ -234,6 +236,15 @@ test "turns carry on when the packet numbers wrap" {
   expect receiver.decode(numbered[2]) fails :early(1)
   expect receiver.decode(numbered[1]) succeeds
   expect receiver.decode(numbered[0]) fails :late(2)
+}
+
+test "a packet that's half of all the numbers ahead counts as late" {
+  packets = send_alone(sounds.blocks(:silence, 32_770), 3)
+  var receiver = Receiver(0)
+  expect receiver.decode(packets[0]) succeeds
+  expect receiver.decode(packets[32_768]) fails :early(32_767)
+  expect receiver.decode(packets[32_769]) fails :late(32_768)
+  expect receiver.decode(packets[1]) succeeds
 }
 
 test "a feed that the link doesn't have is refused" {
