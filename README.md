@@ -130,7 +130,7 @@ does `player.delay()` once it has accepted a packet.
 
 **Trimming the clock.** A player never skips or repeats a turn, so its host has to keep pace with the
 desk. This rule is for clocks that are up to 100 parts in a million (ppm) apart either way, which is a
-turn in every 7 seconds. demo/pacing.stet follows it.
+turn in every 7 seconds. hosts/pacing.stet follows it.
 
 `offer` answers with how many blocks will come before the packet's own. Count `:early(n)` as an answer
 of n, `:late(n)` as one of -n, and any other refusal as no answer. A second is 1,500 blocks taken,
@@ -159,10 +159,10 @@ A protected packet's format is at the top of codec/bundles.stet.
 ## Keeping the sound on
 A belt pack can't tell a desk that has stopped and started from a link that has fallen behind, and
 mustn't guess. So the desk sends the number of its **run** beside each packet. An **arrival** is 4
-bytes of run, the packet, and 4 bytes of CRC-32 over both, as in demo/arrivals.stet.
+bytes of run, the packet, and 4 bytes of CRC-32 over both, as in hosts/arrivals.stet.
 
 **The desk's rule: in a run, one sender encodes once for every turn. If it can't, begin a new run.**
-demo/desks.stet keeps it.
+hosts/desks.stet keeps it.
 - **To begin a run,** add 1 to a number that's stored through power cuts, and wait until it's saved
   before sending. Do that for each new sender, as after a power cut.
 - **After missing up to 1,500 turns in a row,** encode a block of silence on every feed for each, and
@@ -195,7 +195,7 @@ Never restart because of silence or late packets: if the link has fallen behind,
 the singer's ears. A belt pack doesn't ask for a new run either. If one has been left silent, begin a
 new run at the desk, or switch that belt pack off and on.
 
-demo/belt_packs.stet hosts a receiver this way, and demo/player_packs.stet a player.
+hosts/belt_packs.stet hosts a receiver this way, and hosts/player_packs.stet a player.
 
 A player's `restart` also forgets the cushion, the repair and all that's held. Without it, a new
 sender's packets are taken for the old one's, unless its cushion or repair differs. It's also your job

@@ -1,10 +1,7 @@
 // A made-up church band, so that the demo needs no recordings. Samples are at 48 kHz.
-import earpiece
 import math { tau }
 import splitmix
-
-pub const sample_rate = 48_000
-pub const turns_per_second = sample_rate / earpiece.block_size
+import ../hosts/timing { sample_rate }
 
 // How loud each player is in a mix, in percent.
 pub data Faders { voice: Int, keys: Int, bass: Int, drums: Int }

@@ -3,12 +3,13 @@
 // shows the hosts getting over other mishaps.
 import earpiece { Block, Mark, Sender, block_size }
 import random
-import ./band { Faders, turns_per_second }
-import ./belt_packs { BeltPack }
-import ./desks { Desk, Flash }
+import ../hosts/belt_packs { BeltPack }
+import ../hosts/desks { Desk, Flash }
+import ../hosts/pacing
+import ../hosts/player_packs { PlayerPack }
+import ../hosts/timing { turns_per_second }
+import ./band { Faders }
 import ./mishaps { Mishap }
-import ./pacing
-import ./player_packs { PlayerPack }
 import ./radio { Radio }
 
 const packet_size = 128

@@ -1,8 +1,8 @@
 // Things that go wrong on a working link, and what each costs a singer.
 import earpiece { Sender }
-import ./band { turns_per_second }
-import ./desks { Desk }
-import ./pacing
+import ../hosts/desks { Desk }
+import ../hosts/pacing
+import ../hosts/timing { turns_per_second }
 import ./stages { Stage }
 
 pub const seconds = 30

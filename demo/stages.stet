@@ -1,7 +1,7 @@
 // A made-up stage, where a desk and one singer's player each run by their own clock.
 import earpiece { Block, Mark, Sender, block_size }
-import ./desks { Desk, Flash }
-import ./player_packs { PlayerPack }
+import ../hosts/desks { Desk, Flash }
+import ../hosts/player_packs { PlayerPack }
 
 pub data Stage {
   desk: Desk,

@@ -1,7 +1,7 @@
 // Runs the demo's desk and player for minutes on end, with clocks that are up to 100 ppm apart.
 import earpiece { Mark, Sender }
 import random
-import /demo/pacing
+import /hosts/pacing
 import /demo/stages { Stage }
 
 data Flight { arrival: List<u8>, lands: Int }

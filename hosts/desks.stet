@@ -1,7 +1,7 @@
 // The host of a link's sender, which keeps README.md's rule for the desk.
 import earpiece { Block, Sender, block_size }
 import ./arrivals
-import ./band { turns_per_second }
+import ./timing { turns_per_second }
 
 // A run doesn't outlast a longer gap, in which no clock can be trimmed.
 const max_missed = turns_per_second

@@ -1,6 +1,6 @@
 import earpiece { Sender }
-import ./band { turns_per_second }
-import ./stages { Stage }
+import ../demo/stages { Stage }
+import ./timing { turns_per_second }
 
 // It has one feed at 4 bits.
 fn new_sender(cushion: Int, repair: Int = 1) -> Sender {

@@ -1,5 +1,5 @@
 import earpiece { Mark, block_size }
-import ./stages { Stage }
+import ../demo/stages { Stage }
 
 fn ramp_from(start: Int) -> Block {
   var block = [i16(0); block_size]

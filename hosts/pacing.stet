@@ -2,7 +2,7 @@
 
 part in_pace
 
-import ./band { turns_per_second }
+import ./timing { turns_per_second }
 
 // A clock's drift only shows once it has taken a turn off the answers, so that turn has to be
 // spare.

@@ -1,7 +1,7 @@
 // The host of a receiver, on a plain link. It has the same sample clock as the desk.
 import earpiece { Block, Receiver }
 import ./arrivals
-import ./band { turns_per_second }
+import ./timing { turns_per_second }
 
 pub type BeltPack { receiver: Receiver, run: u32 = 0 }
 
