@@ -195,7 +195,7 @@ Never restart because of silence or late packets: if the link has fallen behind,
 the singer's ears. A belt pack doesn't ask for a new run either. If one has been left silent, begin a
 new run at the desk, or switch that belt pack off and on.
 
-hosts/belt_packs.stet hosts a receiver this way, and hosts/player_packs.stet a player.
+hosts/receiver_packs.stet hosts a receiver this way, and hosts/player_packs.stet a player.
 
 A player's `restart` also forgets the cushion, the repair and all that's held. Without it, a new
 sender's packets are taken for the old one's, unless its cushion or repair differs. It's also your job

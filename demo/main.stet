@@ -3,10 +3,10 @@
 // shows the hosts getting over other mishaps.
 import earpiece { Block, Mark, Sender, block_size }
 import random
-import ../hosts/belt_packs { BeltPack }
 import ../hosts/desks { Desk, Flash }
 import ../hosts/pacing
 import ../hosts/player_packs { PlayerPack }
+import ../hosts/receiver_packs { ReceiverPack }
 import ../hosts/timing { turns_per_second }
 import ./band { Faders }
 import ./mishaps { Mishap }
@@ -69,7 +69,7 @@ data Take {
 
 fn perform(turns: Size, loss: F64) -> List<Take> {
   var desk = Desk(plain_sender(), Flash.blank()), rng = random.new(1)
-  var packs = List.filled_by(musicians.size, feed => BeltPack(feed))
+  var packs = List.filled_by(musicians.size, feed => ReceiverPack(feed))
   var takes = List.filled(musicians.size, Take {})
   for turn in 0..turns {
     blocks = musicians.map(musician => mixed_block(musician.faders, turn))

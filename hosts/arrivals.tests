@@ -1,7 +1,7 @@
 import earpiece { Sender, block_size }
-import ./belt_packs { BeltPack }
 import ./desks { Desk, Flash }
 import ./player_packs { PlayerPack }
+import ./receiver_packs { ReceiverPack }
 
 type Damage = flipped(u8, u8) | cut(u8) | padded(u8) | filled(u8)
 
@@ -17,7 +17,7 @@ fn Damage.apply(self, edit bytes: List<u8>) {
 // Both kinds of belt pack have to do just what they would if the damaged arrival had been lost.
 fn expect_as_if_lost(damages: [Damage], damaged_turn: Int) {
   var desk = Desk(Sender(40, [4]), Flash.blank())
-  var pack = BeltPack(0), player_pack = PlayerPack(0), unharmed = BeltPack(0)
+  var pack = ReceiverPack(0), player_pack = PlayerPack(0), unharmed = ReceiverPack(0)
   for turn in 0..6 {
     desk.encode(turn, [[1000; block_size]])
     var landed = copy desk.arrival

@@ -1,4 +1,7 @@
 // Keeps a player in pace with the desk, by README.md's "Trimming the clock" and "Catching up".
+//
+// An answer is how many blocks come before a packet's own. One above the cushion means that the
+// player has lag to lose. One below it means that the packet is late, or the player has got ahead.
 
 part in_pace
 
@@ -24,7 +27,9 @@ pub type Pace {
   pub readonly trim: Int = 0,
 
   tendency: Tendency = :unknown,
-  was_far_behind: Bool = false,
+
+  // This is of the last second's highest answer.
+  was_far_too_high: Bool = false,
 
   // These are of the second so far. Packets that were held up get lower answers.
   blocks: Size = 0,
@@ -40,11 +45,11 @@ pub fn Pace.note(edit self, answer: Int) { @highest = max(@highest else answer, 
 // Whether to restart the player on the packet that got this answer. It waits for a second to end,
 // so that a backlog which is still landing doesn't fix the new turns.
 pub fn Pace.should_catch_up(self, answer: Int, cushion: Size) -> Bool {
-  @was_far_behind and is_far_behind(answer, cushion)
+  @was_far_too_high and is_far_too_high(answer, cushion)
 }
 
 // A restart costs blocks. So lag that an ordinary late packet can cause is trimmed out instead.
-fn is_far_behind(answer: Int, cushion: Size) -> Bool { answer > 2 * cushion }
+fn is_far_too_high(answer: Int, cushion: Size) -> Bool { answer > 2 * cushion }
 
 pub fn Pace.count_block(edit self, cushion: Size) {
   @blocks += 1
@@ -54,8 +59,8 @@ pub fn Pace.count_block(edit self, cushion: Size) {
 // Each trim replaces the last. Trims that were added up would overshoot.
 fn Pace.end_second(edit self, cushion: Size) {
   trim = @next_trim(cushion)
-  was_far_behind = @highest is some(highest) and is_far_behind(highest, cushion)
-  self = Pace { trim, tendency: @tendency.after(trim), was_far_behind }
+  was_far_too_high = @highest is some(highest) and is_far_too_high(highest, cushion)
+  self = Pace { trim, tendency: @tendency.after(trim), was_far_too_high }
 }
 
 fn Pace.next_trim(self, cushion: Size) -> Int {
@@ -71,7 +76,7 @@ fn Pace.next_trim(self, cushion: Size) -> Int {
     some(highest) if highest < 0 => if @tendency == :slow { max_drift } else { 0 }
 
     // The second said nothing of the clock. A fast one mustn't get ahead, which would look like a
-    // link that has fallen behind, whereas one that's behind can always catch up.
+    // link that has fallen behind, whereas one that lags can always catch up.
     else => if @tendency == :fast { -max_drift } else { 0 }
   }
 }

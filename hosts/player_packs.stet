@@ -1,4 +1,5 @@
-// The host of a player. On a protected link, it has a sample clock of its own to trim.
+// A belt pack with a player, for either kind of link. On a protected one, it has a sample clock of
+// its own to trim.
 import earpiece { Block, Mark, Player, block_size }
 import ./arrivals
 import ./pacing { Pace }
@@ -57,7 +58,8 @@ fn PlayerPack.restart(edit self) {
   @pace.restart()
 }
 
-// It's 0 until a packet has been accepted.
+// A player learns the cushion from its packets, but only reports the delay. That's a plain link's,
+// and a block for each turn of cushion. This is 0 until a packet has been accepted.
 fn PlayerPack.cushion(self) -> Size {
   delay = @player.delay() else return 0
   (delay - earpiece.delay) / block_size

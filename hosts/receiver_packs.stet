@@ -1,14 +1,14 @@
-// The host of a receiver, on a plain link. It has the same sample clock as the desk.
+// A belt pack with a receiver, for a plain link. It has the same sample clock as the desk.
 import earpiece { Block, Receiver }
 import ./arrivals
 import ./timing { turns_per_second }
 
-pub type BeltPack { receiver: Receiver, run: u32 = 0 }
+pub type ReceiverPack { receiver: Receiver, run: u32 = 0 }
 
-pub fn BeltPack.new(feed: Size) -> BeltPack { BeltPack { receiver: Receiver(feed) } }
+pub fn ReceiverPack.new(feed: Size) -> ReceiverPack { ReceiverPack { receiver: Receiver(feed) } }
 
 // Takes one turn, with no bytes if nothing has landed. It always has a block to play.
-pub fn BeltPack.play(edit self, landed: [u8]) -> Block {
+pub fn ReceiverPack.play(edit self, landed: [u8]) -> Block {
   claim never allocates
 
   // While a sender runs, the singer never falls further behind it.

@@ -14,7 +14,7 @@ fn send(edit desk: Desk, turns: Size, sample: i16 = 1000, missed: Size = 0) -> L
 }
 
 // Takes a turn for each arrival, and expects it to be played.
-fn BeltPack.play_all(edit self, sent: [List<u8>]) {
+fn ReceiverPack.play_all(edit self, sent: [List<u8>]) {
   for arrival in sent {
     _ = @play(arrival)
     expect @receiver.missed == 0
@@ -22,7 +22,7 @@ fn BeltPack.play_all(edit self, sent: [List<u8>]) {
 }
 
 test "a belt pack finds a sender that has been restarted, and leaves the old one" {
-  var desk = Desk(new_sender(), Flash.blank()), pack = BeltPack(0)
+  var desk = Desk(new_sender(), Flash.blank()), pack = ReceiverPack(0)
   sent = send(edit desk, 11)
   pack.play_all(sent[..10])
   desk.restart(new_sender())
@@ -33,7 +33,7 @@ test "a belt pack finds a sender that has been restarted, and leaves the old one
 }
 
 test "a belt pack doesn't follow a link that has fallen behind" {
-  var desk = Desk(new_sender(), Flash.blank()), pack = BeltPack(0)
+  var desk = Desk(new_sender(), Flash.blank()), pack = ReceiverPack(0)
   sent = send(edit desk, 2 * turns_per_second)
   pack.play_all(sent[..10])
 
@@ -43,7 +43,7 @@ test "a belt pack doesn't follow a link that has fallen behind" {
 }
 
 test "a belt pack whose first packet was held up catches up after a second" {
-  var desk = Desk(new_sender(), Flash.blank()), pack = BeltPack(0)
+  var desk = Desk(new_sender(), Flash.blank()), pack = ReceiverPack(0)
   sent = send(edit desk, turns_per_second + 6)
   _ = pack.play(sent[0])
   for turn, arrival in sent[5..] {
@@ -58,14 +58,14 @@ test "a belt pack whose first packet was held up catches up after a second" {
 fn cut_power(edit desk: Desk) { desk = Desk(new_sender(), desk.flash) }
 
 // Takes a turn, and expects it to be concealed.
-fn BeltPack.refuse(edit self, landed: [u8]) {
+fn ReceiverPack.refuse(edit self, landed: [u8]) {
   missed = @receiver.missed
   _ = @play(landed)
   expect @receiver.missed == missed + 1
 }
 
 test "the sound comes back after each power cut, and an arrival from before it costs one block" {
-  var desk = Desk(new_sender(), Flash.blank()), pack = BeltPack(0)
+  var desk = Desk(new_sender(), Flash.blank()), pack = ReceiverPack(0)
   for _ in 0..each(0, 1) {
     pack.play_all(send(edit desk, 1500))
     desk.restart(new_sender())
@@ -89,7 +89,7 @@ type Event = turn | lost_turn | restart | power_cut | stray(u8)
 test "whatever has happened at the desk, every arrival that's on time is played" (
   events: List<Event>,
 ) {
-  var desk = Desk(new_sender(), Flash.blank()), pack = BeltPack(0), sent = List<List<u8>>()
+  var desk = Desk(new_sender(), Flash.blank()), pack = ReceiverPack(0), sent = List<List<u8>>()
   for event in events {
     match event {
       :turn | :stray(_) => {
@@ -112,7 +112,7 @@ test "whatever has happened at the desk, every arrival that's on time is played"
 
 test "any one flipped bit costs one block, and a restarted sender is still found" {
   set_time_limit(120s)
-  var desk = Desk(new_sender(), Flash.blank()), pack = BeltPack(0)
+  var desk = Desk(new_sender(), Flash.blank()), pack = ReceiverPack(0)
   sent = send(edit desk, 4501)
   desk.restart(new_sender())
   restarted = send(edit desk, 3000)
@@ -128,14 +128,14 @@ test "any one flipped bit costs one block, and a restarted sender is still found
 }
 
 // Plays arrivals of a steady 500, and expects just the filters' delay of silence before the sound.
-fn BeltPack.expect_clean_start(edit self, sent: [List<u8>]) {
+fn ReceiverPack.expect_clean_start(edit self, sent: [List<u8>]) {
   heard = sounds.joined(sent.map(arrival => @play(arrival)))
   expect heard == sounds.delayed(List.filled(32 * sent.size, 500), 24)
 }
 
 test "the sound is back at once after missed turns, in the same run or a new one" {
   (missed, run, number) = each((1500, 1, 1600), (1501, 2, 104))
-  var desk = Desk(Sender(72, [15]), Flash.blank()), pack = BeltPack(0)
+  var desk = Desk(Sender(72, [15]), Flash.blank()), pack = ReceiverPack(0)
   pack.play_all(send(edit desk, 100, sample: 500))
   for _ in 0..missed { pack.refuse([]) }
 
@@ -146,7 +146,7 @@ test "the sound is back at once after missed turns, in the same run or a new one
 
 test "a receiver is silent on a protected link, and finds a plain one that follows it" {
   var desk = Desk(Sender.protected(152, [15], cushion: 2, repair: 1), Flash.blank())
-  var pack = BeltPack(0)
+  var pack = ReceiverPack(0)
   for arrival in send(edit desk, 3000, sample: 500) { expect pack.play(arrival) == [0; block_size] }
 
   desk.restart(Sender(72, [15]))
