@@ -3,8 +3,9 @@
 import earpiece { Block, Mark, Player, block_size }
 import ./arrivals
 import ./pacing { Pace }
+import ./runs { Runs }
 
-pub type PlayerPack { pub readonly player: Player, run: u32 = 0, pace: Pace = Pace() }
+pub type PlayerPack { pub readonly player: Player, runs: Runs = Runs(), pace: Pace = Pace() }
 
 pub fn PlayerPack.new(feed: Size) -> PlayerPack { PlayerPack { player: Player(feed) } }
 
@@ -16,11 +17,11 @@ pub fn PlayerPack.offer(edit self, landed: [u8]) -> Int? {
   claim never allocates
 
   // Within a run, it keeps its turns, or else moves them so that this packet is heard sooner.
-  claim if @run == old @run and old @player.delay() is not none {
+  claim if @runs.highest == old @runs.highest and old @player.delay() is not none {
     @player.delay() == old @player.delay()
   }
 
-  claim if @run == old @run {
+  claim if @runs.highest == old @runs.highest {
     if (old self).first_answer(landed) is some(first) {
       result is some(answer) and answer <= first
     } else {
@@ -28,12 +29,8 @@ pub fn PlayerPack.offer(edit self, landed: [u8]) -> Int? {
     }
   }
 
-  arrival = try arrivals.open(landed)
-  if arrival.run < @run { return none }
-  if arrival.run > @run {
-    @run = arrival.run
-    @restart()
-  }
+  arrival = try @runs.admit(landed)
+  if arrival.is_new_run { @restart() }
 
   var answer = try answer_to(edit @player, arrival.packet)
   if @pace.should_catch_up(answer, @cushion()) {
@@ -69,7 +66,7 @@ fn PlayerPack.cushion(self) -> Size {
 // this.
 fn PlayerPack.first_answer(self, landed: [u8]) -> Int? {
   arrival = try arrivals.open(landed)
-  if arrival.run != @run { return none }
+  if arrival.run != @runs.highest { return none }
   var player = copy @player
   answer_to(edit player, arrival.packet)
 }

@@ -1,9 +1,9 @@
 // A belt pack with a receiver, for a plain link. It has the same sample clock as the desk.
 import earpiece { Block, Receiver }
-import ./arrivals
+import ./runs { Runs }
 import ./timing { turns_per_second }
 
-pub type ReceiverPack { receiver: Receiver, run: u32 = 0 }
+pub type ReceiverPack { receiver: Receiver, runs: Runs = Runs() }
 
 pub fn ReceiverPack.new(feed: Size) -> ReceiverPack { ReceiverPack { receiver: Receiver(feed) } }
 
@@ -12,16 +12,12 @@ pub fn ReceiverPack.play(edit self, landed: [u8]) -> Block {
   claim never allocates
 
   // While a sender runs, the singer never falls further behind it.
-  claim if @run <= old @run and old @receiver.due is some(due) {
+  claim if @runs.highest <= old @runs.highest and old @receiver.due is some(due) {
     @receiver.due is some(next) and 1 <= next -% due <= 32_768
   }
 
-  arrival = arrivals.open(landed) else return @receiver.conceal()
-  if arrival.run < @run { return @receiver.conceal() }
-  if arrival.run > @run {
-    @run = arrival.run
-    @receiver.restart()
-  }
+  arrival = @runs.admit(landed) else return @receiver.conceal()
+  if arrival.is_new_run { @receiver.restart() }
 
   @receiver.decode(arrival.packet) catch refusal {
     // If the first packet was held up, all the rest are early, and would never be played.
