@@ -35,10 +35,9 @@ fn Mishap.happen(self) -> Stage {
     }
     :missed_turns => stage.miss(300)
     :held_up_start => {
-      first = stage.send()
-      stage.end_turn()
+      stage.hold_up(turns_late: 30)
       stage.lose(29)
-      _ = stage.pack.offer(first)
+      _ = stage.land_held_up()
     }
     :damaged_arrival => {
       var arrival = stage.send()

@@ -2,9 +2,11 @@
 import earpiece { Block, Mark, Sender, block_size }
 import ../hosts/desks { Desk, Flash }
 import ../hosts/player_packs { PlayerPack }
+import ./air { Air }
 
 pub data Stage {
   desk: Desk,
+  air: Air = Air(),
   pack: PlayerPack = PlayerPack(0),
 
   // How much faster the belt pack's clock is than the desk's, before it's trimmed.
@@ -24,7 +26,7 @@ pub fn Stage.new(take sender: Sender, ppm_fast: Int = 0, first_block_at: F64 = 0
   Stage { desk: Desk(sender, Flash.blank()), ppm_fast, next_block_at: first_block_at }
 }
 
-// Returns the desk's arrival for this turn, for the caller to land, hold up or lose.
+// Returns the desk's arrival for this turn, for the caller to land, damage or lose.
 pub fn Stage.send(edit self, block: Block = [500; block_size]) -> List<u8> {
   @desk.encode(@turn, [block])
   @desk.arrival
@@ -47,6 +49,19 @@ pub fn Stage.play(edit self, block: Block = [500; block_size]) -> Int? {
   answer = @pack.offer(arrival)
   @end_turn()
   answer
+}
+
+// Takes a turn whose packet is held up. Call `land_held_up` in the turn when it's due.
+pub fn Stage.hold_up(edit self, turns_late: Size) {
+  arrival = @send()
+  @air.hold(arrival, lands: @turn + turns_late)
+  @end_turn()
+}
+
+// Offers the held-up arrivals that are due in this turn, and returns the answers to them.
+pub fn Stage.land_held_up(edit self) -> List<Int?> {
+  landed = @air.land(@turn)
+  landed.map(arrival => @pack.offer(arrival))
 }
 
 // Takes turns whose packets the link loses.

@@ -37,16 +37,13 @@ test "a player finds a sender that has been restarted, and never hears the old o
 }
 
 test "a player's clock doesn't follow a link that has fallen behind" {
-  var stage = Stage(new_sender(cushion: 6)), backlog = Deque<List<u8>>()
+  var stage = Stage(new_sender(cushion: 6))
   expect stage.play() == 6
   behind = each(2, 6, 7, 300)
-  for _ in 0..3 * turns_per_second {
-    backlog.push_back(stage.send())
-    if backlog.size > behind and backlog.pop_front() is some(arrival) {
-      expect stage.pack.offer(arrival) == 6 - behind
-    }
-
-    stage.end_turn()
+  for turn in 0..3 * turns_per_second {
+    answers = stage.land_held_up()
+    if turn >= behind { expect answers == [6 - behind] }
+    stage.hold_up(behind)
     expect stage.pack.trim() == 0
   }
 
@@ -94,15 +91,11 @@ test "a fast clock that a dropout left silent is back after a new run, or when s
 
 // Packet 0 lands so many turns late. Those between are lost, or else land just after it.
 fn hold_up_first(edit stage: Stage, turns: Size, has_backlog: Bool = false) {
-  sent = List.filled_by(turns, _ => {
-    arrival = stage.send()
-    stage.end_turn()
-    arrival
-  })
-
-  for arrival in sent.first_items(if has_backlog { turns } else { 1 }) {
-    _ = stage.pack.offer(arrival)
+  for turn in 0..turns {
+    if turn == 0 or has_backlog { stage.hold_up(turns - turn) } else { stage.lose(1) }
   }
+
+  _ = stage.land_held_up()
 }
 
 test "a player whose first packet was held up has its sound and its delay back in two seconds" {

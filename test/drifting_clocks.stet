@@ -1,33 +1,23 @@
 // Runs the demo's desk and player for minutes on end, with clocks that are up to 100 ppm apart.
 import earpiece { Mark, Sender }
 import random
-import /hosts/pacing
 import /demo/stages { Stage }
-
-data Flight { arrival: List<u8>, lands: Int }
+import /hosts/pacing
 
 // `turns_late` gives each packet's fate, which is none if it's lost. Packet 0 has to be on time.
 fn check_link(take stage: Stage, turns: Size, turns_late: fn(Int) -> Int?) {
   cushion = stage.desk.sender.cushion()
   link = "cushion {cushion}, {stage.ppm_fast} ppm fast, first block at {stage.next_block_at}"
-  var flying = List<Flight>()
   for turn in 0..turns {
-    for flight in flying {
-      if flight.lands == turn { _ = stage.pack.offer(flight.arrival) }
-    }
-
-    flying.retain(flight => flight.lands > turn)
-    arrival = stage.send()
+    _ = stage.land_held_up()
     match turns_late(turn) {
       some(0) => {
-        answer = stage.pack.offer(arrival) else panic("{link}: packet {turn} has no answer")
+        answer = stage.play() else panic("{link}: packet {turn} has no answer")
         if (answer - cushion).abs() > 1 { panic("{link}: packet {turn} is answered with {answer}") }
       }
-      some(late) => flying.push(Flight { arrival, lands: turn + late })
-      none => {}
+      some(late) => stage.hold_up(late)
+      none => stage.lose(1)
     }
-
-    stage.end_turn()
   }
 
   if stage.concealed() != cushion or stage.marks[cushion..].has(:concealed) {
@@ -90,14 +80,9 @@ fn marks_behind(ppm_fast: Int, turns_late: Size) -> List<Mark> {
   for _ in 0..45_000 { _ = stage.play() }
   stage.marks.clear()
 
-  var backlog = Deque<List<u8>>()
   for _ in 0..90_000 {
-    backlog.push_back(stage.send())
-    if backlog.size > turns_late and backlog.pop_front() is some(arrival) {
-      _ = stage.pack.offer(arrival)
-    }
-
-    stage.end_turn()
+    _ = stage.land_held_up()
+    stage.hold_up(turns_late)
   }
 
   stage.marks
