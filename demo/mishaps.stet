@@ -1,6 +1,5 @@
 // Things that go wrong on a working link, and what each costs a singer.
 import earpiece { Sender }
-import ../hosts/desks { Desk }
 import ../hosts/pacing
 import ../hosts/timing { turns_per_second }
 import ./stages { Stage }
@@ -31,7 +30,7 @@ fn Mishap.happen(self) -> Stage {
     :slow_clock => stage.ppm_fast = -100
     :power_cut => {
       stage.miss(15_000)
-      stage.desk = Desk(new_sender(), stage.desk.flash)
+      stage.desk.restart(new_sender())
     }
     :missed_turns => stage.miss(300)
     :held_up_start => {

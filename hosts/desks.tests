@@ -86,3 +86,18 @@ test "a gap across the wrap of packet numbers costs only the turns that were mis
   expect stage.marks[65_402..65_701].all(mark => mark == :concealed)
   expect stage.marks[65_701..] == [Mark.repaired] + List.filled(98, Mark.arrived)
 }
+
+// This is why the demo and the other tests can stage a power cut by a restart.
+test "a desk that's restarted sends what it would after a power cut" {
+  var desk = Desk(new_sender(cushion: 2), Flash.blank())
+  for turn in 0..3 { desk.encode(turn, [ramp_from(32 * turn)]) }
+
+  var switched_on = Desk(new_sender(cushion: 2), desk.flash)
+  desk.restart(new_sender(cushion: 2))
+  first = each(0, 3, 10, 15_000)
+  for turn in first..first + 3 {
+    desk.encode(turn, [ramp_from(32 * turn)])
+    switched_on.encode(turn, [ramp_from(32 * turn)])
+    expect desk.arrival == switched_on.arrival
+  }
+}

@@ -54,9 +54,6 @@ test "a belt pack whose first packet was held up catches up after a second" {
   expect pack.receiver.missed == 0
 }
 
-// The desk loses power, and comes back with a new sender.
-fn cut_power(edit desk: Desk) { desk = Desk(new_sender(), desk.flash) }
-
 // Takes a turn, and expects it to be concealed.
 fn ReceiverPack.refuse(edit self, landed: [u8]) {
   missed = @receiver.missed
@@ -75,7 +72,7 @@ test "the sound comes back after each power cut, and an arrival from before it c
   pack.play_all(send(edit desk, 1500))
   for _ in 0..2 {
     stray = desk.arrival
-    cut_power(edit desk)
+    desk.restart(new_sender())
     for _ in 0..15_000 { pack.refuse([]) }
     for turn, arrival in send(edit desk, 3000) {
       if has_stray and turn == 10 { pack.refuse(stray) } else { pack.play_all([arrival]) }
@@ -104,8 +101,7 @@ test "whatever has happened at the desk, every arrival that's on time is played"
         sent += send(edit desk, 1)
         pack.refuse([])
       }
-      :restart => desk.restart(new_sender())
-      :power_cut => cut_power(edit desk)
+      :restart | :power_cut => desk.restart(new_sender())
     }
   }
 }
