@@ -58,56 +58,51 @@ fn mixed_block(faders: Faders, turn: Int) -> Block {
   block
 }
 
-// All that one musician was sent and heard, the bits of each of their packets, and any player's
-// marks.
-data Take {
-  sent: List<i16> = [],
-  heard: List<i16> = [],
-  bits: List<Int> = [],
-  marks: List<Mark> = [],
-}
+// All that one musician was sent and heard, and the bits of each of their packets.
+data Take { sent: List<i16> = [], heard: List<i16> = [], bits: List<Int> = [] }
 
-fn perform(turns: Size, loss: F64) -> List<Take> {
-  var desk = Desk(plain_sender(), Flash.blank()), rng = random.new(1)
-  var packs = List.filled_by(musicians.size, feed => ReceiverPack(feed))
-  var takes = List.filled(musicians.size, Take {})
+// Sends the band's mixes. `hear` is given a feed and an arrival, and returns that musician's block.
+fn record(take sender: Sender, turns: Size, hear: fn(Int, [u8]) -> Block) -> List<Take> {
+  var desk = Desk(sender, Flash.blank()), takes = List.filled(musicians.size, Take {})
   for turn in 0..turns {
     blocks = musicians.map(musician => mixed_block(musician.faders, turn))
     desk.encode(turn, blocks)
-    for feed, edit pack in packs {
-      block = if rng.chance(loss) { pack.play([]) } else { pack.play(desk.arrival) }
-
-      takes[feed].sent.extend(blocks[feed])
-      takes[feed].heard.extend(block)
-      takes[feed].bits.push(desk.sender.bits_sent(feed))
+    for feed, edit recorded in takes {
+      recorded.sent.extend(blocks[feed])
+      recorded.heard.extend(hear(feed, desk.arrival))
+      recorded.bits.push(desk.sender.bits_sent(feed))
     }
   }
 
   takes
 }
 
-// Each musician has a player, and their own path from the desk.
-fn broadcast(take sender: Sender, turns: Size) -> List<Take> {
-  var desk = Desk(sender, Flash.blank())
+// Each musician has a receiver, on a plain link that loses this share of its arrivals.
+fn perform(turns: Size, loss: F64) -> List<Take> {
+  var packs = List.filled_by(musicians.size, feed => ReceiverPack(feed)), rng = random.new(1)
+  record(plain_sender(), turns, (feed, arrival) => {
+    if rng.chance(loss) { packs[feed].play([]) } else { packs[feed].play(arrival) }
+  })
+}
+
+// Each musician's take, and their player's marks from the sender's first turn on.
+data Broadcast { takes: List<Take>, marks: List<List<Mark>> }
+
+// Each musician has a player, and their own radio path from the desk.
+fn broadcast(take sender: Sender, turns: Size) -> Broadcast {
+  cushion = sender.cushion()
   var packs = List.filled_by(musicians.size, feed => PlayerPack(feed))
   var radios = List.filled_by(musicians.size, feed => Radio(seed: feed))
-  var takes = List.filled(musicians.size, Take {})
-  for turn in 0..turns {
-    blocks = musicians.map(musician => mixed_block(musician.faders, turn))
-    desk.encode(turn, blocks)
-    for feed, edit pack in packs {
-      for landed in radios[feed].carry(desk.arrival) { _ = pack.offer(landed) }
-      (block, mark) = pack.take_block()
+  var marks = List.filled(musicians.size, List<Mark>())
+  takes = record(sender, turns, (feed, arrival) => {
+    for landed in radios[feed].carry(arrival) { _ = packs[feed].offer(landed) }
+    (block, mark) = packs[feed].take_block()
+    marks[feed].push(mark)
+    block
+  })
 
-      takes[feed].sent.extend(blocks[feed])
-      takes[feed].heard.extend(block)
-
-      // The first blocks are from before the sender started.
-      if turn >= desk.sender.cushion() { takes[feed].marks.push(mark) }
-    }
-  }
-
-  takes
+  // The first blocks are from before the sender started.
+  Broadcast { takes, marks: marks.map(all => copy all[cushion..]) }
 }
 
 // How far the sound is above the noise, in decibels, if it's taken to be this many samples late.
@@ -135,33 +130,7 @@ fn print_row(cells: [Text]) {
   Console.print(cells.map(cell => cell.pad_start(12)).join(""))
 }
 
-fn print_broadcast(title: Str, take sender: Sender) {
-  Console.print(
-    "\n{title}: {sender.packet_size} bytes, cushion {sender.cushion()}, repair {sender.repair()}"
-  )
-  print_row(["mix", "delay", "repaired", "concealed", "clarity"])
-  for feed, recorded in broadcast(sender, 2 * turns_per_second) {
-    delay = recorded.measured_delay()
-    print_row([
-      musicians[feed].name,
-      "{delay} samples",
-      "{recorded.marks.count(mark => mark == :repaired)}",
-      "{recorded.marks.count(mark => mark == :concealed)}",
-      "{recorded.clarity(delay - block_size).to_fixed(0)} dB",
-    ])
-  }
-}
-
-fn print_mishaps() {
-  Console.print("\nThe {mishaps.seconds} seconds after a mishap, with cushion {mishaps.cushion}")
-  print_row(["concealed", "answers", "  mishap    "])
-  for mishap in Mishap.all {
-    outcome = mishap.rehearse()
-    print_row(["{outcome.concealed}", "{outcome.lowest} to {outcome.highest}", "  {mishap.title}"])
-  }
-}
-
-fn main() {
+fn print_mixes() {
   clean = perform(2 * turns_per_second, loss: 0.0)
   lossy = perform(2 * turns_per_second, loss: 0.01)
   Console.print(
@@ -179,12 +148,46 @@ fn main() {
       "{lossy[feed].clarity(earpiece.filter_delay).to_fixed(0)} dB",
     ])
   }
+}
 
+fn print_broadcast(title: Str, take sender: Sender) {
+  Console.print(
+    "\n{title}: {sender.packet_size} bytes, cushion {sender.cushion()}, repair {sender.repair()}"
+  )
+  print_row(["mix", "delay", "repaired", "concealed", "clarity"])
+  Broadcast { takes, marks } = broadcast(sender, 2 * turns_per_second)
+  for feed, recorded in takes {
+    delay = recorded.measured_delay()
+    print_row([
+      musicians[feed].name,
+      "{delay} samples",
+      "{marks[feed].count(mark => mark == :repaired)}",
+      "{marks[feed].count(mark => mark == :concealed)}",
+      "{recorded.clarity(delay - block_size).to_fixed(0)} dB",
+    ])
+  }
+}
+
+fn print_broadcasts() {
   Console.print(
     "\nTwo seconds on a radio that loses {radio.loss_percent}% of packets, and holds "
       + "{radio.late_percent}% back by up to {radio.most_turns_late} turns"
   )
   print_broadcast("Plain", plain_sender())
   print_broadcast("Protected", protected_sender())
+}
+
+fn print_mishaps() {
+  Console.print("\nThe {mishaps.seconds} seconds after a mishap, with cushion {mishaps.cushion}")
+  print_row(["concealed", "answers", "  mishap    "])
+  for mishap in Mishap.all {
+    outcome = mishap.rehearse()
+    print_row(["{outcome.concealed}", "{outcome.lowest} to {outcome.highest}", "  {mishap.title}"])
+  }
+}
+
+fn main() {
+  print_mixes()
+  print_broadcasts()
   print_mishaps()
 }

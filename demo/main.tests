@@ -8,7 +8,8 @@ test "each musician gets the package's delay and their own guarantee" {
 test "on the same radio, a protected link plays the turns that a plain one conceals" {
   (plain, protected) = (broadcast(plain_sender(), 150), broadcast(protected_sender(), 150))
   for feed in 0..musicians.size {
-    expect plain[feed].measured_delay() == 56 and protected[feed].measured_delay() == 184
-    expect plain[feed].marks.has(:concealed) and not protected[feed].marks.has(:concealed)
+    expect plain.takes[feed].measured_delay() == 56
+    expect protected.takes[feed].measured_delay() == 184
+    expect plain.marks[feed].has(:concealed) and not protected.marks[feed].has(:concealed)
   }
 }
