@@ -340,7 +340,7 @@ The proofs leave three things to your program:
   turns. A damaged arrival or an old sender's is as good as lost. After a held-up first packet, the
   sound is back in about a second.
 - What trimming does in a dropout of up to 30 seconds, and on a link whose packets are all late.
-- The packets and the sound that's heard match a plain version of the codec (tests/plain.tests), on
+- The packets and the sound that's heard match a slow model of the codec (tests/codec_model.tests), on
   up to 255 feeds or 400 packets, through mutes, losses, damage, late joins and restarts. That
   covers the choice of modes and steps, the sums that turn a difference into a code and back, how a
   feed's bits are split among its bands, and which refusals say `:damaged` or `:no_such_feed`. They
@@ -348,8 +348,8 @@ The proofs leave three things to your program:
 - A protected link's turns and reported bits are those of the smaller plain link, through mutes and
   changes of guarantee.
 - A player's sound is a receiver's on that plain link, a cushion later, with just the concealed turns
-  lost. So it has that delay, and heals in the same way. Its answers, marks and sound match a plain
-  version (tests/plain_protection.tests), through strays, forged packets and restarts.
+  lost. So it has that delay, and heals in the same way. Its answers, marks and sound match a slow
+  model (tests/protection_model.tests), through strays, forged packets and restarts.
 - A cushion that's chosen as above hides every run of losses that the repair spans, with clocks up to
   100 ppm apart that are trimmed as above, for up to ten minutes. On one clock, a turn less does too.
 - Loud or coarsely coded feeds also match what was sent best at a delay of 24 samples.

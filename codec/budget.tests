@@ -1,4 +1,4 @@
-import ../tests/plain
+import ../tests/codec_model
 
 type FewShares = List<Share> where it.size <= 6
 
@@ -9,14 +9,14 @@ test "dividing matches handing out a byte at a time" (start: FewShares, spare: u
   needs = shares.flat_map(share => share.needs.map(need => Int(need)))
   divide(edit shares, bytes)
   expect shares.flat_map(share => share.widths.map(width => Int(width)))
-    == plain.widths(needs, guarantees, shares.map(share => share.is_sharing), bytes)
+    == codec_model.widths(needs, guarantees, shares.map(share => share.is_sharing), bytes)
 }
 
-test "needs match the plain version" (start: Share, peaks: [Peak; 4]) {
+test "needs match the model" (start: Share, peaks: [Peak; 4]) {
   var share = start
   share.listen(peaks)
   for k in 0..4 {
-    expect share.needs[k] == plain.next_need(start.needs[k], peaks[k], k)
+    expect share.needs[k] == codec_model.next_need(start.needs[k], peaks[k], k)
   }
 }
 

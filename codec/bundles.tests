@@ -1,10 +1,10 @@
-import ../tests/plain as plain_codec
-import ../tests/plain_protection { bundle }
+import ../tests/codec_model
+import ../tests/protection_model { bundle }
 
 // A plain packet of 18 bytes, whose last feed asks for `width` bytes of codes. Two feeds leave one.
 fn turn(number: Int, feeds: u8 = 2, width: u8 = 1) -> List<u8> {
   setups: List<u8> = [0, 0, 0, 0, 0, width, 0, 0, 0, 0]
-  plain_codec.with_checksum(concat([u16.wrap(number).le_bytes(), [feeds], setups, [0xa7]]))
+  codec_model.with_checksum(concat([u16.wrap(number).le_bytes(), [feeds], setups, [0xa7]]))
 }
 
 // Writes over dirty buffers, to show that nothing of them is left in the packets.
@@ -24,13 +24,13 @@ test "the format, worked by hand" {
   expect sent[1][..41] == concat([[2, 1, 1], turn(1), turn(0), [0, 0]])
 }
 
-test "bundles match the plain version, and read back" {
+test "bundles match the model, and read back" {
   (repair, first) = (each(0..4), each(0, 65_533))
   protection = Protection { cushion: each(3, 8), repair }
   size = 8 + 18 * (repair + 1) + each(0, repair)
   turns = List.filled_by(6, n => turn(first + n))
   sent = written(size, protection, turns)
-  expect sent == plain_protection.protect(size, protection.cushion, repair, turns)
+  expect sent == protection_model.protect(size, protection.cushion, repair, turns)
   for n, packet in sent {
     opened = open(packet) else panic("the packet is whole")
     expect opened.protection == protection and opened.carried == min(n, repair)
@@ -62,7 +62,7 @@ test "a right checksum doesn't excuse a header that no sender writes" {
   expect open(bundle(26, each(0, 9), 0, [turn(5)])) is none
   expect open(bundle(62, 1, 2, [turn(5)])) is none
   expect open(bundle(98, 8, 4, [turn(5)])) is none
-  expect open(plain_protection.with_checksum(concat([[1, 0, 1], turn(5), [0]]))) is none
+  expect open(protection_model.with_checksum(concat([[1, 0, 1], turn(5), [0]]))) is none
   expect open(bundle(each(7..40), 3, 3, [[]])) is none
 }
 

@@ -1,12 +1,12 @@
-import ../tests/plain
+import ../tests/codec_model
 import ../tests/sounds { Sound }
 import ./filters { Splitter }
 
 fn band_of(bands: Bands, k: Int) -> List<Int> { bands.map(row => Int(row[k])) }
 
-test "any blocks in any setup match the plain version" (blocks: List<(Setup, Bands)>) {
+test "any blocks in any setup match the model" (blocks: List<(Setup, Bands)>) {
   var sender = Predictor {}, receiver = Predictor {}
-  var models = List.filled_by(4, index => plain.Band { index })
+  var models = List.filled_by(4, index => codec_model.Band { index })
   for (setup, bands) in blocks {
     survey = sender.survey(bands)
     codes = sender.encode(setup, bands)

@@ -1,4 +1,4 @@
-import ../tests/plain
+import ../tests/codec_model
 import ../tests/sounds { Sound }
 
 fn split_all(blocks: [Block]) -> List<Bands> {
@@ -24,12 +24,12 @@ test "every kind of sound comes back exactly" {
   expect merge_all(split_all(blocks)) == sounds.delayed(sounds.joined(blocks), delay)
 }
 
-test "splitting matches the plain version" (blocks: List<Block>) {
-  expect by_band(split_all(blocks)) == plain.split(sounds.joined(blocks))
+test "splitting matches the model" (blocks: List<Block>) {
+  expect by_band(split_all(blocks)) == codec_model.split(sounds.joined(blocks))
 }
 
-test "merging any bands matches the plain version" (pieces: List<Bands>) {
-  expect merge_all(pieces) == plain.merge(by_band(pieces))
+test "merging any bands matches the model" (pieces: List<Bands>) {
+  expect merge_all(pieces) == codec_model.merge(by_band(pieces))
 }
 
 test "a tone is strongest in its own band" {

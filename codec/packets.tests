@@ -1,4 +1,4 @@
-import ../tests/plain
+import ../tests/codec_model
 
 type Feeds = List<(Setup, Codes)> where it.size <= 5
 
@@ -39,15 +39,16 @@ test "the format, worked by hand" {
   expect sample().size == 17
 }
 
-test "a packet matches the plain version, and reads back" (number: u16, drawn: Feeds, spare: u8) {
+test "a packet matches the model, and reads back" (number: u16, drawn: Feeds, spare: u8) {
   feeds = drawn.map(((setup, codes)) => (setup, fitted(setup, codes)))
   bytes = written(number, feeds, spare)
-  expect bytes == plain.packet(bytes.size, number, feeds.map(((setup, codes)) => plain.Part {
-    widths: setup.widths.map(n => Int(n)),
-    octaves: setup.octaves.map(n => Int(n)),
-    modes: setup.modes.map(n => Int(n)),
-    codes: List.filled_by(4, k => codes.map(row => Int(row[k]))),
-  }))
+  expect bytes
+    == codec_model.packet(bytes.size, number, feeds.map(((setup, codes)) => codec_model.Part {
+      widths: setup.widths.map(n => Int(n)),
+      octaves: setup.octaves.map(n => Int(n)),
+      modes: setup.modes.map(n => Int(n)),
+      codes: List.filled_by(4, k => codes.map(row => Int(row[k]))),
+    }))
 
   packet = open(bytes) else panic("the packet is whole")
   expect packet.number == number and packet.feeds == feeds.size
@@ -66,7 +67,7 @@ test "a packet with a flipped bit, or one that's cut short, is refused" {
 }
 
 test "a right checksum doesn't excuse missing setups or codes" {
-  expect open(plain.with_checksum([0, 0, 2, 0, 0, 0, 0, 0, 0, 0, 0, 0])) is none
-  bytes = plain.with_checksum([0, 0, 1, 2, 0, 0, 0, 0, 0xff])
+  expect open(codec_model.with_checksum([0, 0, 2, 0, 0, 0, 0, 0, 0, 0, 0, 0])) is none
+  bytes = codec_model.with_checksum([0, 0, 1, 2, 0, 0, 0, 0, 0xff])
   expect open(bytes) is some(packet) and packet.codes(0) is none
 }

@@ -1,6 +1,6 @@
 // Mutes feeds and brings them back.
 import earpiece { Block, Receiver, Sender }
-import ./plain
+import ./codec_model
 import ./sounds
 
 type PacketNumber = Int where 0 <= it < 60
@@ -28,7 +28,7 @@ fn perform(bits: Int, feeds: [List<Block>], switches: [Switch]) -> List<Take> {
     sender.encode(feeds.map(blocks => blocks[number]), edit packet)
     for feed, edit receiver in receivers {
       takes[feed].heard.append(sounds.joined([receiver.decode(packet)]))
-      takes[feed].bits.push(plain.bits_in(packet, feed))
+      takes[feed].bits.push(codec_model.bits_in(packet, feed))
     }
   }
 

@@ -1,6 +1,6 @@
 // The sending end of a protected link.
 import earpiece { BadLink, Receiver, Sender }
-import ./plain_protection
+import ./protection_model
 import ./sounds { Sound }
 
 test "a protected link needs 8 bytes, and a plain packet for each turn that it carries" {
@@ -88,7 +88,7 @@ test "a protected link sends a smaller plain link's packets and bits, through mu
     }
   }
 
-  expect sent == plain_protection.protect(size, cushion, repair, sent_plain)
+  expect sent == protection_model.protect(size, cushion, repair, sent_plain)
 }
 
 test "a receiver refuses protected packets as damaged" {

@@ -1,5 +1,5 @@
 import earpiece { Block, Receiver, Refusal, Sender }
-import ./plain
+import ./codec_model
 import ./sounds { Sound }
 
 type Bits = Int where 3 <= it <= 15
@@ -31,11 +31,11 @@ fn errors(heard: [Int], wanted: [Int]) -> List<Int> {
 
 fn peak(samples: [Int]) -> Int { samples.map(sample => sample.abs()).max() else 0 }
 
-test "what's heard matches the plain version" (feeds: Feeds, spare: u8, seed: u8) {
+test "what's heard matches the model" (feeds: Feeds, spare: u8, seed: u8) {
   bits = feeds.map(((_, bits)) => Int(bits))
   size = 7 + 5 * bits.size + 4 * bits.sum() + spare
   recordings = List.filled_by(feeds.size, feed => sounds.blocks(feeds[feed].0, 6, feed + seed))
-  (_, expected) = plain.send(
+  (_, expected) = codec_model.send(
     size,
     (_, feed) => bits[feed],
     recordings.map(blocks => sounds.joined(blocks)),
@@ -113,9 +113,9 @@ test "a square wave at full scale keeps its sign at 3 bits" {
 // codes add up to in numbers that have no limit.
 test "at any bits, a sum that passes a rail is heard as that rail" {
   packets = send_alone(sounds.blocks(each(Sound.square, :rails), 40), each(3..16))
-  var model = plain.Listener { feed: 0 }
+  var model = codec_model.Listener { feed: 0 }
   for packet in packets { expect model.offer(packet) == :played }
-  sums = plain.merge_unclipped(model.bands)
+  sums = codec_model.merge_unclipped(model.bands)
   expect sums.any(sum => sum > 32_767) and sums.any(sum => sum < -32_768)
   expect hear(0, packets) == sums.map(sum => sum.clamp(-32_768, 32_767))
 }
@@ -123,7 +123,7 @@ test "at any bits, a sum that passes a rail is heard as that rail" {
 test "packets of 1 or 2 bits a sample, as an older sender makes, are still played" {
   bits = each(1, 2)
   sound = sounds.joined(sounds.blocks(each(Sound.all), 40))
-  (packets, expected) = plain.send(12 + 4 * bits, (_, _) => bits, [sound], (_, _) => true)
+  (packets, expected) = codec_model.send(12 + 4 * bits, (_, _) => bits, [sound], (_, _) => true)
   var receiver = Receiver(0)
   expect sounds.joined(packets.map(packet => receiver.decode(packet))) == expected[0]
 }
@@ -227,7 +227,7 @@ test "stray packets change nothing that's heard" (strays: List<(u8, u8)>) {
 }
 
 test "turns carry on when the packet numbers wrap" {
-  numbered = [65_535, 0, 1].map(number => plain.with_checksum(concat([
+  numbered = [65_535, 0, 1].map(number => codec_model.with_checksum(concat([
     u16(number).le_bytes(),
     [1, 0, 0, 0, 0, 0],
   ])))
@@ -255,8 +255,8 @@ test "a feed that the link doesn't have is refused" {
 test "any bytes with a right checksum are played or refused" (bodies: List<[u8; 40]>, feed: Bool) {
   var receiver = Receiver(Int(feed))
   for number, body in bodies {
-    packet = plain.with_checksum(concat([u16(number).le_bytes(), [2], body]))
-    fits = plain.bits_in(packet, 0) + Int(feed) * plain.bits_in(packet, 1) <= 8 * 30
+    packet = codec_model.with_checksum(concat([u16(number).le_bytes(), [2], body]))
+    fits = codec_model.bits_in(packet, 0) + Int(feed) * codec_model.bits_in(packet, 1) <= 8 * 30
     if fits {
       expect receiver.decode(packet) succeeds
     } else {

@@ -1,5 +1,5 @@
 import earpiece { BadLink, Sender }
-import ./plain
+import ./codec_model
 import ./sounds { Sound }
 
 type Bits = Int where 3 <= it <= 15
@@ -10,11 +10,11 @@ type Hold = Int where 1 <= it <= 12
 
 fn smallest_packet(bits: [Int]) -> Size { 7 + 5 * bits.size + 4 * bits.sum() }
 
-test "packets match the plain version" (feeds: Feeds, spare: u8, seed: u8) {
+test "packets match the model" (feeds: Feeds, spare: u8, seed: u8) {
   bits = feeds.map(((_, bits)) => Int(bits))
   size = smallest_packet(bits) + spare
   recordings = List.filled_by(feeds.size, feed => sounds.blocks(feeds[feed].0, 6, feed + seed))
-  (expected, _) = plain.send(
+  (expected, _) = codec_model.send(
     size,
     (_, feed) => bits[feed],
     recordings.map(blocks => sounds.joined(blocks)),
@@ -39,8 +39,10 @@ test "every packet fits, and every feed has its bits until it has faded out" (
     turns.grow_by(hold, now)
   }
 
-  has_bits =
-    List.filled_by(feeds.size, feed => plain.packets_with_bits(turns.map(active => active[feed])))
+  has_bits = List.filled_by(
+    feeds.size,
+    feed => codec_model.packets_with_bits(turns.map(active => active[feed])),
+  )
   bits = feeds.map(((_, bits)) => Int(bits))
   size = smallest_packet(bits) + spare
   recordings = feeds.map(((sound, _)) => sounds.blocks(sound, turns.size))
@@ -51,7 +53,7 @@ test "every packet fits, and every feed has its bits until it has faded out" (
 
     var total = 0, sharing = 0
     for feed in 0..feeds.size {
-      sent = plain.bits_in(packet, feed)
+      sent = codec_model.bits_in(packet, feed)
       expect sent == sender.bits_sent(feed) and sender.bits_guaranteed(feed) == 32 * bits[feed]
       expect if has_bits[feed][number] { sent >= 32 * bits[feed] } else { sent == 0 }
       total += sent

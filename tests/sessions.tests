@@ -1,11 +1,11 @@
-// Compares both ends with the plain version, through mutes, changes of guarantee, losses, late
-// joins and restarts.
+// Compares both ends with the model, through mutes, changes of guarantee, losses, late joins and
+// restarts.
 import earpiece { Block, Receiver, Sender }
 import random
-import ./plain { Listener, Verdict }
+import ./codec_model { Listener, Verdict }
 import ./sounds { Sound }
 
-// A real receiver and a plain one, which are given the same calls.
+// A real receiver and its model, which are given the same calls.
 data Twins { real: Receiver, model: Listener, heard: List<Block> = [] }
 
 fn Twins.new(feed: Size) -> Twins { Twins { real: Receiver(feed), model: Listener { feed } } }
@@ -49,12 +49,12 @@ type Bits = Int where 3 <= it <= 15
 type Change = (u8, Asked)
 type Asked = Int where 2 <= it <= 16
 
-// Asks a real sender for a change, and makes it in `bits` too if the plain version allows it.
+// Asks a real sender for a change, and makes it in `bits` too if the model allows it.
 fn ask(edit sender: Sender, edit bits: List<Int>, change: Change) {
   feed = Int(change.0) % bits.size
   var wanted = copy bits
   wanted[feed] = change.1
-  if plain.allows(sender.packet_size, wanted) {
+  if codec_model.allows(sender.packet_size, wanted) {
     sender.set_guarantee(feed, change.1)
     bits = wanted
   } else if change.1 is 3..=15 {
@@ -67,7 +67,7 @@ fn ask(edit sender: Sender, edit bits: List<Int>, change: Change) {
   expect sender.bits_guaranteed(feed) == 32 * bits[feed]
 }
 
-// Returns a real sender's packets, once they've been compared with the plain version's.
+// Returns a real sender's packets, once they've been compared with the model's.
 fn send(
   feeds: [(Sound, Bits)],
   spare: Size,
@@ -87,7 +87,8 @@ fn send(
   }
 
   samples = recordings.map(blocks => sounds.joined(blocks))
-  (expected, _) = plain.send(size, (turn, feed) => bits_by_turn[turn][feed], samples, is_active)
+  (expected, _) =
+    codec_model.send(size, (turn, feed) => bits_by_turn[turn][feed], samples, is_active)
   expect packets == expected
   packets
 }
@@ -98,7 +99,7 @@ data Turn { muted: [Bool; 6], changes: List<Change>, mishap: Mishap? }
 type Turns = List<Turn> where it.size <= 24
 type Feeds = List<(Sound, Bits)> where 1 <= it.size <= 6
 
-test "any session matches the plain version" (feeds: Feeds, spare: u8, turns: Turns) {
+test "any session matches the model" (feeds: Feeds, spare: u8, turns: Turns) {
   packets = send(
     feeds,
     spare,
@@ -131,7 +132,7 @@ test "any session matches the plain version" (feeds: Feeds, spare: u8, turns: Tu
   }
 }
 
-test "long and wide sessions match the plain version, through mutes, losses and late joins" {
+test "long and wide sessions match the model, through mutes, losses and late joins" {
   set_time_limit(120s)
   (feed_count, turns) = each((2, 400), (9, 60), (40, 12))
   var rng = random.new(feed_count)
@@ -151,7 +152,7 @@ test "long and wide sessions match the plain version, through mutes, losses and 
 }
 
 // Some of these sounds come and go, so a change that forgot a feed's needs would show.
-test "a long session with changes before most packets matches the plain version" {
+test "a long session with changes before most packets matches the model" {
   var rng = random.new(each(1, 2))
   feeds = Sound.all.map(sound => (sound, Bits(4)))
   packets = send(
@@ -172,7 +173,7 @@ test "a long session with changes before most packets matches the plain version"
   }
 }
 
-test "the most feeds that a link can have match the plain version" {
+test "the most feeds that a link can have match the model" {
   set_time_limit(120s)
   feeds = List.filled_by(255, feed => (Sound.all[feed % 9], Bits(3)))
   packets = send(feeds, 20, 4, (turn, feed) => (turn + feed) % 40 != 0, _ => [])
@@ -184,14 +185,14 @@ test "the most feeds that a link can have match the plain version" {
 }
 
 // These reach setups and overloads that no sender would choose.
-test "any bytes with a right checksum sound as the plain version says" (
+test "any bytes with a right checksum sound as the model says" (
   first: u16,
   bodies: List<[u8; 70]>,
   feed: Bool,
 ) {
   var twins = Twins(Int(feed))
   for turn, body in bodies {
-    twins.play(plain.with_checksum(concat([(first +% u16.wrap(turn)).le_bytes(), [2], body])))
+    twins.play(codec_model.with_checksum(concat([(first +% u16.wrap(turn)).le_bytes(), [2], body])))
   }
 
   twins.expect_same_sound()

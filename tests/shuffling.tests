@@ -1,11 +1,11 @@
-// Compares a player with the plain version, whatever it's offered and in whatever order.
+// Compares a player with the model, whatever it's offered and in whatever order.
 import earpiece { Block, Player, Receiver, Sender }
 import random
-import ./plain
-import ./plain_protection { Answer, Hoarder }
+import ./codec_model
+import ./protection_model { Answer, Hoarder }
 import ./sounds
 
-// A real player and a plain one, which are given the same calls.
+// A real player and its model, which are given the same calls.
 data Twins { real: Player, model: Hoarder, heard: List<Block> = [] }
 
 fn Twins.new(feed: Size) -> Twins { Twins { real: Player(feed), model: Hoarder(feed) } }
@@ -61,7 +61,7 @@ fn send(cushion: Int, repair: Int, turns: Size, seed: Int = 0) -> List<List<u8>>
   packets
 }
 
-test "long sessions match the plain version, through losses, strays, damage and restarts" {
+test "long sessions match the model, through losses, strays, damage and restarts" {
   set_time_limit(120s)
   (cushion, repair) = each((0, 0), (1, 0), (1, 1), (2, 1), (3, 3), (5, 2), (8, 0), (8, 3))
   packets = send(cushion, repair, 300)
@@ -95,25 +95,22 @@ type Step = offer(Near, Bodies) | offer_far(u16, Bodies) | bytes(List<u8>) | tak
 
 fn forged(number: Int, bodies: Bodies) -> List<u8> {
   turns = List.filled_by(bodies.size, age => {
-    plain.with_checksum(concat([u16.wrap(number - age).le_bytes(), [2], bodies[age]]))
+    codec_model.with_checksum(concat([u16.wrap(number - age).le_bytes(), [2], bodies[age]]))
   })
 
-  plain_protection.bundle(8 + 4 * 87, 4, 3, turns)
+  protection_model.bundle(8 + 4 * 87, 4, 3, turns)
 }
 
 // These reach setups that no sender would choose, and numbers on both sides of the wrap.
-test "any bytes with right checksums sound as the plain version says" (
-  steps: List<Step>,
-  feed: Bool,
-) {
+test "any bytes with right checksums sound as the model says" (steps: List<Step>, feed: Bool) {
   var twins = Twins(Int(feed))
   for step in steps {
     match step {
       :offer(number, bodies) => twins.offer(forged(number, bodies))
       :offer_far(number, bodies) => twins.offer(forged(number, bodies))
       :bytes(bytes) => {
-        twins.offer(plain_protection.with_checksum(concat([[4, 3], bytes])))
-        twins.offer(plain.with_checksum(bytes))
+        twins.offer(protection_model.with_checksum(concat([[4, 3], bytes])))
+        twins.offer(codec_model.with_checksum(bytes))
       }
       :take_block => twins.take_block()
       :restart => twins.restart()

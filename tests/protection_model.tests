@@ -1,7 +1,7 @@
-// A slow and plain version of a protected link, which the tests compare with the real one. It calls
+// A slow and simple model of a protected link, which the tests compare with the real one. It calls
 // nothing of the package's, and has to stay that way.
 import crc
-import ./plain { Listener }
+import ./codec_model { Listener }
 
 // Makes a packet from the plain packets of its own turn and those before it, newest first.
 pub fn bundle(size: Size, cushion: Int, repair: Int, turns: [List<u8>]) -> List<u8> {
@@ -25,9 +25,9 @@ pub fn protect(size: Size, cushion: Int, repair: Int, turns: [List<u8>]) -> List
 fn number_of(turn: [u8]) -> Int { Int(turn[0]) + 256 * Int(turn[1]) }
 
 fn is_whole(turn: [u8]) -> Bool {
-  if turn.size < 7 or turn != plain.with_checksum(turn[..turn.size - 4]) { return false }
+  if turn.size < 7 or turn != codec_model.with_checksum(turn[..turn.size - 4]) { return false }
   room = turn.size - 7 - 5 * Int(turn[2])
-  room >= 0 and List.filled_by(turn[2], feed => plain.bits_in(turn, feed)).sum() <= 8 * room
+  room >= 0 and List.filled_by(turn[2], feed => codec_model.bits_in(turn, feed)).sum() <= 8 * room
 }
 
 // Returns a packet's cushion and repair, and its turns, or none if it's damaged.

@@ -1,4 +1,4 @@
-// A slow and plain version of the codec, which the tests compare with the real one. It calls
+// A slow and simple model of the codec, which the tests compare with the real one. It calls
 // nothing of the package's, and has to stay that way.
 import crc
 
