@@ -172,12 +172,12 @@ internal proof fn turn_heals(
 }
 
 // What's true of any receiver whose last few turns had no bits.
-internal spec fn Receiver.has_faded(self, turns: Int) -> Bool {
+internal spec fn Receiver.has_died_away(self, turns: Int) -> Bool {
   @is_near(Receiver { feed: @feed }, turns)
 }
 
-// Fading is healing towards a receiver that has only ever been silent.
-internal proof fn turn_fades(
+// Dying away is healing towards a receiver that has only ever been silent.
+internal proof fn turn_dies_away(
   last: Receiver,
   next: Receiver,
   block: Block,
@@ -185,8 +185,8 @@ internal proof fn turn_fades(
   turns: Int,
 ) {
   require next.did_play(last, packet, block), packets.bytes_given(packet, last.feed) == 0
-  require next.feed == last.feed, turns >= 0, last.has_faded(turns)
-  claim next.has_faded(turns + 1)
+  require next.feed == last.feed, turns >= 0, last.has_died_away(turns)
+  claim next.has_died_away(turns + 1)
   claim if turns >= 13 {
     every t in 0..32 { Int(block[t]).abs() <= 16 }
   }

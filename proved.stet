@@ -386,7 +386,7 @@ pub fn fall_silent(
     invariant if (old sender).has_faded_out(receiver.feed) { sender.has_faded_out(receiver.feed) }
 
     // Each turn brings it closer to a receiver that has only ever been silent.
-    invariant receiver.has_faded(taken)
+    invariant receiver.has_died_away(taken)
     invariant if taken >= 14 {
       every t in 0..32 { Int(heard[t]).abs() <= 16 }
     }
@@ -394,7 +394,7 @@ pub fn fall_silent(
     spec last = receiver
     sender.encode(blocks, edit packet)
     heard = if is_lost { receiver.conceal() } else { receiver.decode(packet) }
-    proof earpiece.turn_fades(last, receiver, heard, if is_lost { [] } else { packet }, taken)
+    proof earpiece.turn_dies_away(last, receiver, heard, if is_lost { [] } else { packet }, taken)
   }
 
   heard

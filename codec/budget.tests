@@ -39,7 +39,7 @@ test "the bytes of a feed that isn't sharing go to the others" {
   expect shares.map(share => share.bytes()) == [0, 40]
 }
 
-test "a need outlasts its sound, and then fades" {
+test "a need outlasts its sound, and then falls" {
   var shares = [sharing(8, 30_000), sharing(8, 100)], given = List<Int>()
   for _ in 0..80 {
     shares[0].listen([0; 4])

@@ -138,10 +138,10 @@ pub proof fn gap_shrinks(
 
   claim 16 * gap(next_a, next_b) <= 13 * gap(a, b) + 3 * 96
 
-  // Each part fades by itself, and clipping never moves two values further apart.
+  // Each part shrinks by itself, and clipping never moves two values further apart.
   prove 16 * (sixteenths(a.0, keep) - sixteenths(b.0, keep)).abs() <= 13 * (a.0 - b.0).abs() + 16
 
-  // The trend fades a little faster, which makes up for what it adds to the level.
+  // The trend shrinks a little faster, which makes up for what it adds to the level.
   prove 16 * (sixteenths(a.1, carry) - sixteenths(b.1, carry)).abs() <= 12 * (a.1 - b.1).abs() + 16
 }
 

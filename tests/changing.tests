@@ -9,21 +9,21 @@ fn soft_tone() -> List<Block> {
 }
 
 // A sender, the packets that it has sent, and the bits that it reported for each.
-type Desk {
+type Tape {
   sender: Sender,
   feeds: List<List<Block>> = [soft_tone(), sounds.blocks(:noise, turns)],
   packets: List<List<u8>> = [],
   bits: List<List<Int>> = [],
 }
 
-fn plain_desk() -> Desk { Desk { sender: Sender(65, [4, 4]) } }
+fn plain_tape() -> Tape { Tape { sender: Sender(65, [4, 4]) } }
 
-fn protected_desk() -> Desk {
-  Desk { sender: Sender.protected(138, [4, 4], cushion: 2, repair: 1) }
+fn protected_tape() -> Tape {
+  Tape { sender: Sender.protected(138, [4, 4], cushion: 2, repair: 1) }
 }
 
 // Sends every packet before this one.
-fn Desk.send_until(edit self, end: Size) {
+fn Tape.send_until(edit self, end: Size) {
   for turn in @packets.size..end {
     var packet = List.filled(@sender.packet_size, u8(0))
     @sender.encode(@feeds.map(blocks => blocks[turn]), edit packet)
@@ -32,7 +32,7 @@ fn Desk.send_until(edit self, end: Size) {
   }
 }
 
-fn Desk.heard(self, feed: Size) -> List<Int> {
+fn Tape.heard(self, feed: Size) -> List<Int> {
   var receiver = Receiver(feed)
   sounds.joined(@packets.map(packet => receiver.decode(packet)))
 }
@@ -40,76 +40,76 @@ fn Desk.heard(self, feed: Size) -> List<Int> {
 fn times(count: Size, bits: List<Int>) -> List<List<Int>> { List.filled(count, bits) }
 
 // Gives the first feed 7 bits from packet 10, and 3 from packet 20.
-fn with_solo(take desk: Desk) -> Desk {
-  desk.send_until(10)
-  desk.sender.set_guarantee(0, 7)
-  expect desk.sender.bits_guaranteed(0) == 224 and desk.sender.bits_sent(0) == 128
-  desk.send_until(20)
-  desk.sender.set_guarantee(0, 3)
-  expect desk.sender.bits_guaranteed(0) == 96
-  desk.send_until(turns)
-  desk
+fn with_solo(take tape: Tape) -> Tape {
+  tape.send_until(10)
+  tape.sender.set_guarantee(0, 7)
+  expect tape.sender.bits_guaranteed(0) == 224 and tape.sender.bits_sent(0) == 128
+  tape.send_until(20)
+  tape.sender.set_guarantee(0, 3)
+  expect tape.sender.bits_guaranteed(0) == 96
+  tape.send_until(turns)
+  tape
 }
 
 test "a new guarantee is reported at once, and applies from the next packet" {
-  desk = with_solo(plain_desk())
-  expect desk.bits == times(10, [128, 256]) + times(10, [224, 160]) + times(20, [96, 288])
-  expect desk.heard(each(0, 1)) succeeds
+  tape = with_solo(plain_tape())
+  expect tape.bits == times(10, [128, 256]) + times(10, [224, 160]) + times(20, [96, 288])
+  expect tape.heard(each(0, 1)) succeeds
 }
 
 test "a change that's out of range, already made or undone leaves every packet as it was" {
-  var desk = plain_desk(), left_alone = plain_desk()
-  desk.send_until(10)
+  var tape = plain_tape(), left_alone = plain_tape()
+  tape.send_until(10)
   for bits in [2, 16, 0, -1, Int.min_value(), Int.max_value()] {
-    expect desk.sender.set_guarantee(1, bits) fails :bad_guarantee(1)
-    expect desk.sender.bits_guaranteed(1) == 128
+    expect tape.sender.set_guarantee(1, bits) fails :bad_guarantee(1)
+    expect tape.sender.bits_guaranteed(1) == 128
   }
 
-  desk.sender.set_guarantee(1, 4)
-  desk.sender.set_guarantee(0, 7)
-  desk.sender.set_guarantee(0, 4)
-  desk.send_until(turns)
+  tape.sender.set_guarantee(1, 4)
+  tape.sender.set_guarantee(0, 7)
+  tape.sender.set_guarantee(0, 4)
+  tape.send_until(turns)
   left_alone.send_until(turns)
-  expect desk.packets == left_alone.packets
+  expect tape.packets == left_alone.packets
 }
 
 test "a change before the first packet is as if the link had been made with it" {
-  var desk = plain_desk(), made = Desk { sender: Sender(65, [7, 4]) }
-  desk.sender.set_guarantee(0, 7)
-  desk.send_until(turns)
+  var tape = plain_tape(), made = Tape { sender: Sender(65, [7, 4]) }
+  tape.sender.set_guarantee(0, 7)
+  tape.send_until(turns)
   made.send_until(turns)
-  expect desk.packets == made.packets
+  expect tape.packets == made.packets
 }
 
 test "a muted feed can be set, and stays muted" {
-  var desk = plain_desk()
-  desk.send_until(10)
-  desk.sender.set_active(0, false)
-  desk.send_until(25)
-  desk.sender.set_guarantee(0, 6)
-  expect not desk.sender.is_active(0)
-  desk.send_until(30)
-  desk.sender.set_active(0, true)
-  desk.send_until(turns)
-  expect desk.bits == times(19, [128, 256]) + times(11, [0, 384]) + times(10, [192, 192])
+  var tape = plain_tape()
+  tape.send_until(10)
+  tape.sender.set_active(0, false)
+  tape.send_until(25)
+  tape.sender.set_guarantee(0, 6)
+  expect not tape.sender.is_active(0)
+  tape.send_until(30)
+  tape.sender.set_active(0, true)
+  tape.send_until(turns)
+  expect tape.bits == times(19, [128, 256]) + times(11, [0, 384]) + times(10, [192, 192])
 }
 
 test "a change during a fade applies to the rest of it, and doesn't move it" {
-  var desk = plain_desk()
-  desk.send_until(10)
-  desk.sender.set_active(0, false)
-  desk.send_until(14)
-  desk.sender.set_guarantee(0, 6)
-  desk.send_until(turns)
-  expect desk.bits == times(14, [128, 256]) + times(5, [192, 192]) + times(21, [0, 384])
+  var tape = plain_tape()
+  tape.send_until(10)
+  tape.sender.set_active(0, false)
+  tape.send_until(14)
+  tape.sender.set_guarantee(0, 6)
+  tape.send_until(turns)
+  expect tape.bits == times(14, [128, 256]) + times(5, [192, 192]) + times(21, [0, 384])
 }
 
 test "a player repairs the turns on either side of a change" {
-  (desk, plain, feed) = (with_solo(protected_desk()), with_solo(plain_desk()), each(0, 1))
-  expect desk.bits == plain.bits
+  (tape, plain, feed) = (with_solo(protected_tape()), with_solo(plain_tape()), each(0, 1))
+  expect tape.bits == plain.bits
 
   var player = Player(feed), heard = List<Block>()
-  for turn, packet in desk.packets {
+  for turn, packet in tape.packets {
     if turn is not 9 | 20 { expect player.offer(packet) == 2 }
     (block, mark) = player.take_block()
     heard.push(block)
@@ -125,45 +125,45 @@ test "a player repairs the turns on either side of a change" {
 
 test "a feed is heard exactly while another is changed before every packet" {
   ramp = List.filled_by(32 * turns, i => 1 + i % 500)
-  var desk = Desk {
+  var tape = Tape {
     sender: Sender(130, [15, 4, 4]),
     feeds: [sounds.in_blocks(ramp), soft_tone(), sounds.blocks(:noise, turns)],
   }
 
   for turn in 0..turns {
-    desk.sender.set_guarantee(1, if turn % 2 == 0 { 7 } else { 3 })
-    desk.send_until(turn + 1)
-    expect desk.bits[turn] == if turn % 2 == 0 { [480, 224, 160] } else { [480, 96, 288] }
+    tape.sender.set_guarantee(1, if turn % 2 == 0 { 7 } else { 3 })
+    tape.send_until(turn + 1)
+    expect tape.bits[turn] == if turn % 2 == 0 { [480, 224, 160] } else { [480, 96, 288] }
   }
 
-  expect desk.heard(0) == sounds.delayed(ramp, 24)
+  expect tape.heard(0) == sounds.delayed(ramp, 24)
 }
 
 test "a change that doesn't fit is refused, even if the other feed is muted" {
-  var desk = plain_desk(), left_alone = plain_desk()
+  var tape = plain_tape(), left_alone = plain_tape()
   is_active = each(true, false)
-  desk.sender.set_active(1, is_active)
+  tape.sender.set_active(1, is_active)
   left_alone.sender.set_active(1, is_active)
-  desk.send_until(10)
-  expect desk.sender.set_guarantee(0, 9) fails :packet_too_small(69)
-  desk.send_until(turns)
+  tape.send_until(10)
+  expect tape.sender.set_guarantee(0, 9) fails :packet_too_small(69)
+  tape.send_until(turns)
   left_alone.send_until(turns)
-  expect desk.packets == left_alone.packets
+  expect tape.packets == left_alone.packets
 }
 
 test "a solo is handed over by lowering one feed and then raising the other" {
   is_plain = each(true, false)
-  var desk = if is_plain { plain_desk() } else { protected_desk() }
-  desk.sender.set_guarantee(0, 8)
-  desk.send_until(10)
+  var tape = if is_plain { plain_tape() } else { protected_tape() }
+  tape.sender.set_guarantee(0, 8)
+  tape.send_until(10)
   if is_plain {
-    expect desk.sender.set_guarantee(1, 8) fails :packet_too_small(81)
+    expect tape.sender.set_guarantee(1, 8) fails :packet_too_small(81)
   } else {
-    expect desk.sender.set_guarantee(1, 8) fails :packet_too_small(170)
+    expect tape.sender.set_guarantee(1, 8) fails :packet_too_small(170)
   }
 
-  desk.sender.set_guarantee(0, 4)
-  desk.sender.set_guarantee(1, 8)
-  desk.send_until(turns)
-  expect desk.bits == times(10, [256, 128]) + times(30, [128, 256])
+  tape.sender.set_guarantee(0, 4)
+  tape.sender.set_guarantee(1, 8)
+  tape.send_until(turns)
+  expect tape.bits == times(10, [256, 128]) + times(30, [128, 256])
 }

@@ -110,7 +110,7 @@ fn Band.play(edit self, code: Int, edit step: Int, width: Int, mode: Int) -> Int
 }
 
 // Returns a sample for which no code came.
-fn Band.fade(edit self) -> Int {
+fn Band.die_away(edit self) -> Int {
   (@level, @trend) = (@kept(@level), 0)
   divided(@level, 256)
 }
@@ -307,7 +307,7 @@ pub fn Listener.conceal(edit self) {
   @due = @due.map(number => (number + 1) % 65_536)
   @missed += 1
   for band in 0..4 {
-    for _ in 0..8 { @bands[band].push(@coders[band].fade()) }
+    for _ in 0..8 { @bands[band].push(@coders[band].die_away()) }
   }
 }
 

@@ -182,7 +182,7 @@ test "a tone near 9 kHz at 3 bits thumps no louder than the others" {
   expect peak(hear(0, packets)) < 3 * level
 }
 
-test "a dead link fades to silence" {
+test "a dead link dies away to silence" {
   packets = send_alone(sounds.blocks(each(Sound.all), 10), 4) + List.filled(50, List<u8>())
   expect peak(hear(0, packets)[32 * 55..]) == 0
 }

@@ -94,8 +94,8 @@ fn send(
 }
 
 // What can go wrong in one turn. A stray is another turn's packet.
-type Mishap = lost | flipped(u16) | cut(u8) | stray(u8) | restarted_on(u8)
-data Turn { muted: [Bool; 6], changes: List<Change>, mishap: Mishap? }
+type Fault = lost | flipped(u16) | cut(u8) | stray(u8) | restarted_on(u8)
+data Turn { muted: [Bool; 6], changes: List<Change>, fault: Fault? }
 type Turns = List<Turn> where it.size <= 24
 type Feeds = List<(Sound, Bits)> where 1 <= it.size <= 6
 
@@ -113,7 +113,7 @@ test "any session matches the model" (feeds: Feeds, spare: u8, turns: Turns) {
     var twins = Twins(feed)
     for number, turn in turns {
       var packet = copy packets[number]
-      match turn.mishap {
+      match turn.fault {
         none => {}
         :lost => packet.clear()
         :flipped(bit) => packet[Int(bit) / 8 % packet.size] ^= u8(1) << (bit % 8)
@@ -142,7 +142,7 @@ test "long and wide sessions match the model, through mutes, losses and late joi
     var twins = Twins(feed)
     joined = rng.below(turns / 3)
     for turn in joined..turns {
-      // There are single losses, and outages that are long enough to fade to silence.
+      // There are single losses, and outages that are long enough for the sound to die away.
       is_lost = rng.chance(0.15) or turn % 200 >= 170
       twins.play(if is_lost { List<u8>() } else { packets[turn] })
     }
