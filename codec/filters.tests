@@ -34,7 +34,7 @@ test "merging any bands matches the model" (pieces: List<Bands>) {
 
 test "a tone is strongest in its own band" {
   band = each(0..4)
-  tone = List.filled_by(640, at => sounds.sine(3000.0 + 6000.0 * F64(band), 10_000.0, at))
+  tone = sounds.tone(3000.0 + 6000.0 * F64(band), 10_000.0, turns: 20)
   energies = by_band(split_all(sounds.in_blocks(tone))).map(samples => sounds.energy(samples))
   expect energies.find_max_by(energy => energy) == band
 }

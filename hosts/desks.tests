@@ -1,11 +1,6 @@
 import earpiece { Mark, block_size }
 import ../demo/stages { Stage }
-
-fn ramp_from(start: Int) -> Block {
-  var block = [i16(0); block_size]
-  for i in 0..block_size { block[i] = i16(1 + (start + i) % 500) }
-  block
-}
+import ../tests/sounds
 
 // It has one feed at 15 bits, and is plain if it has no cushion.
 fn new_sender(cushion: Int) -> Sender {
@@ -15,14 +10,14 @@ fn new_sender(cushion: Int) -> Sender {
 test "after the desk has missed some turns, the sound is back at the same delay" {
   (cushion, missed) = each((0, 1), (2, 3), (8, 300))
   var stage = Stage(new_sender(cushion))
-  for turn in 0..1500 { _ = stage.play(ramp_from(32 * turn)) }
+  for turn in 0..1500 { _ = stage.play(sounds.ramp_block(32 * turn)) }
   stage.miss(missed)
 
   first = 1500 + missed
   for turn in first..3000 {
-    expect stage.play(ramp_from(32 * turn)) == cushion
+    expect stage.play(sounds.ramp_block(32 * turn)) == cushion
     if turn - cushion >= first + 14 {
-      for i, sample in ramp_from(32 * (turn - cushion) - 24) {
+      for i, sample in sounds.ramp_block(32 * (turn - cushion) - 24) {
         expect (Int(stage.heard[i]) - sample).abs() <= 16
       }
     }
@@ -57,7 +52,7 @@ test "a gap of any length leaves a drifting clock within a turn of the desk" {
 test "a run lasts through a gap of a second, but not a longer one or a count that goes back" {
   var desk = Desk(new_sender(cushion: 0), Flash.blank())
   for (turn, run) in [(9000, 1), (9001, 1), (10_502, 1), (12_004, 2), (0, 3), (0, 4), (1, 4)] {
-    desk.encode(turn, [ramp_from(0)])
+    desk.encode(turn, [sounds.ramp_block(0)])
     expect arrivals.open(desk.arrival)?.run == u32(run)
   }
 }
@@ -90,14 +85,14 @@ test "a gap across the wrap of packet numbers costs only the turns that were mis
 // This is why the demo and the other tests can stage a power cut by a restart.
 test "a desk that's restarted sends what it would after a power cut" {
   var desk = Desk(new_sender(cushion: 2), Flash.blank())
-  for turn in 0..3 { desk.encode(turn, [ramp_from(32 * turn)]) }
+  for turn in 0..3 { desk.encode(turn, [sounds.ramp_block(32 * turn)]) }
 
   var switched_on = Desk(new_sender(cushion: 2), desk.flash)
   desk.restart(new_sender(cushion: 2))
   first = each(0, 3, 10, 15_000)
   for turn in first..first + 3 {
-    desk.encode(turn, [ramp_from(32 * turn)])
-    switched_on.encode(turn, [ramp_from(32 * turn)])
+    desk.encode(turn, [sounds.ramp_block(32 * turn)])
+    switched_on.encode(turn, [sounds.ramp_block(32 * turn)])
     expect desk.arrival == switched_on.arrival
   }
 }

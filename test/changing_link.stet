@@ -1,15 +1,10 @@
 // Runs the built package with a solo that's handed on before every packet, on the most feeds, and
 // on more packets than their numbers can count. The last feed has 15 bits and is never changed, so
 // each of its samples has to come back exactly, though three packets in every seven are lost.
-import earpiece { Block, Player, Sender, block_size }
+import earpiece { Player, Sender, block_size }
+import /tests/sounds
 
 const cushion = earpiece.max_cushion
-
-fn ramp_at(start: Int) -> Block {
-  var block = [i16(0); block_size]
-  for i in max(-start, 0)..block_size { block[i] = i16(1 + (start + i) % 500) }
-  block
-}
 
 fn is_refused(edit sender: Sender, feed: Size, bits: Int) -> Bool {
   sender.set_guarantee(feed, bits) catch _ { return true }
@@ -27,7 +22,7 @@ fn check_link(singers: Size, turns: Size) {
     if not is_refused(edit sender, soloist, 4) { panic("a full link took more in turn {turn}") }
     sender.set_guarantee(turn % singers, 3)
     sender.set_guarantee(soloist, 15)
-    sender.encode(List.filled(bits.size, ramp_at(turn * block_size)), edit packet)
+    sender.encode(List.filled(bits.size, sounds.ramp_block(turn * block_size)), edit packet)
     for feed in 0..singers {
       if sender.bits_sent(feed) != if feed == soloist { 480 } else { 96 } {
         panic("singer {feed} of {singers} has the wrong bits in turn {turn}")
@@ -35,7 +30,7 @@ fn check_link(singers: Size, turns: Size) {
     }
 
     if turn % 7 < 4 { _ = player.offer(packet) }
-    if player.take_block().0 != ramp_at((turn - cushion) * block_size - 24) {
+    if player.take_block().0 != sounds.ramp_block((turn - cushion) * block_size - 24) {
       panic("the feed beside {singers} singers is wrong in turn {turn}")
     }
   }

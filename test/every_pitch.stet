@@ -8,7 +8,7 @@ import random
 const turns = 50
 const sample_rate = 48_000
 
-// One cycle of a sine, at 1 Hz.
+// One cycle of a sine, at 1 Hz. There are too many tones here to work each out by `sounds.tone`.
 const cycle: List<F64> = List.filled_by(sample_rate, at => (tau * F64(at) / F64(sample_rate)).sin())
 
 fn send_tone(hertz: Int, peak: Int, bits: Int) -> List<List<u8>> {

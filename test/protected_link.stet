@@ -1,13 +1,7 @@
 // Runs the built package on protected links with the most feeds, and with more packets than their
 // numbers can count. Every feed has 15 bits, so each sample has to come back exactly.
-import earpiece { Block, Mark, Player, Sender, block_size }
-
-// A ramp that starts at a different height for each feed.
-fn block_at(feed: Int, start: Int) -> Block {
-  var block = [i16(0); block_size]
-  for i in max(-start, 0)..block_size { block[i] = i16(1 + (start + i + feed) % 500) }
-  block
-}
+import earpiece { Mark, Player, Sender, block_size }
+import /tests/sounds { ramp_block }
 
 // The link has a repair of 3. The first packet mustn't be lost, nor more than three in a row.
 fn check_link(feeds: Size, cushion: Int, turns: Size, is_lost: fn(Int) -> Bool) {
@@ -15,7 +9,8 @@ fn check_link(feeds: Size, cushion: Int, turns: Size, is_lost: fn(Int) -> Bool) 
   var sender = Sender.protected(size, List.filled(feeds, 15), cushion, repair: 3)
   var players = List.filled_by(feeds, feed => Player(feed)), packet = List.filled(size, u8(0))
   for turn in 0..turns {
-    sender.encode(List.filled_by(feeds, feed => block_at(feed, turn * block_size)), edit packet)
+    blocks = List.filled_by(feeds, feed => ramp_block(turn * block_size, head_start: feed))
+    sender.encode(blocks, edit packet)
     played = turn - cushion
     mark: Mark = if played < 0 {
       :concealed
@@ -30,7 +25,7 @@ fn check_link(feeds: Size, cushion: Int, turns: Size, is_lost: fn(Int) -> Bool) 
         panic("feed {feed} of {feeds} has drifted by turn {turn}")
       }
 
-      if player.take_block() != (block_at(feed, played * block_size - 24), mark) {
+      if player.take_block() != (ramp_block(played * block_size - 24, head_start: feed), mark) {
         panic("feed {feed} of {feeds} is wrong in turn {turn}")
       }
     }

@@ -4,14 +4,10 @@ import ./sounds
 
 const turns = 40
 
-fn soft_tone() -> List<Block> {
-  sounds.in_blocks(List.filled_by(32 * turns, at => sounds.sine(440.0, 100.0, at)))
-}
-
 // A sender, the packets that it has sent, and the bits that it reported for each.
 type Tape {
   sender: Sender,
-  feeds: List<List<Block>> = [soft_tone(), sounds.blocks(:noise, turns)],
+  feeds: List<List<Block>> = sounds.soft_tone_and_noise(turns),
   packets: List<List<u8>> = [],
   bits: List<List<Int>> = [],
 }
@@ -124,10 +120,10 @@ test "a player repairs the turns on either side of a change" {
 }
 
 test "a feed is heard exactly while another is changed before every packet" {
-  ramp = List.filled_by(32 * turns, i => 1 + i % 500)
+  ramp = sounds.ramp(turns)
   var tape = Tape {
     sender: Sender(130, [15, 4, 4]),
-    feeds: [sounds.in_blocks(ramp), soft_tone(), sounds.blocks(:noise, turns)],
+    feeds: [sounds.in_blocks(ramp)] + sounds.soft_tone_and_noise(turns),
   }
 
   for turn in 0..turns {

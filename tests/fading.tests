@@ -39,10 +39,6 @@ fn alone(bits: Int, samples: [Int], switches: [Switch]) -> Take {
   perform(bits, [sounds.in_blocks(samples)], switches)[0]
 }
 
-fn tone(hertz: F64, peak: F64) -> List<Int> {
-  List.filled_by(32 * 60, at => sounds.sine(hertz, peak, at))
-}
-
 fn steady(sample: Int, switches: [Switch]) -> Take {
   alone(15, List.filled(32 * 60, sample), switches)
 }
@@ -83,19 +79,18 @@ test "a switch that's undone before the next packet changes nothing" {
 }
 
 test "a quiet feed keeps its bits beside a loud one until it has faded out" {
-  takes =
-    perform(4, [sounds.in_blocks(tone(440.0, 100.0)), sounds.blocks(:noise, 60)], [(10, false)])
+  takes = perform(4, sounds.soft_tone_and_noise(60), [(10, false)])
   expect takes[0].bits == List.filled(19, 128) + List.filled(41, 0)
   expect takes[1].bits == List.filled(19, 128) + List.filled(41, 256)
 }
 
 test "muting a clipped tone doesn't make it louder" {
-  clipped = tone(2900.0, 32_000.0).map(sample => sample.clamp(-8000, 8000))
+  clipped = sounds.tone(2900.0, 32_000.0, turns: 60).map(sample => sample.clamp(-8000, 8000))
   expect alone(6, clipped, [(25, false)]).heard.filter(sample => sample.abs() > 8500) == []
 }
 
 test "a tone doesn't jump when it's muted or brought back" {
-  heard = alone(6, tone(440.0, 8000.0), [(10, false), (40, true)]).heard
+  heard = alone(6, sounds.tone(440.0, 8000.0, turns: 60), [(10, false), (40, true)]).heard
   for at in 64..heard.size { expect (heard[at] - heard[at - 1]).abs() <= 500 }
 }
 
@@ -106,7 +101,7 @@ test "no switches make a tone louder, later or suddenly different" (
   hertz: Pitch,
   switches: List<Switch>,
 ) {
-  sent = tone(F64(hertz), 768.0)
+  sent = sounds.tone(F64(hertz), 768.0, turns: 60)
   heard = copy alone(15, sent, switches).heard[24..]
   for at in 1..heard.size {
     expect min(sent[at], 0) <= heard[at] <= max(sent[at], 0)

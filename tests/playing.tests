@@ -2,11 +2,12 @@
 import earpiece { Block, Mark, OfferRefusal, Player, Receiver, Sender }
 import ./sounds
 
-fn ramp(turns: Size) -> List<Int> { List.filled_by(32 * turns, i => 1 + i % 500) }
-
 fn send_ramp(take sender: Sender, turns: Size) -> List<List<u8>> {
   var packets = List.filled(turns, List.filled(sender.packet_size, u8(0)))
-  for turn, block in sounds.in_blocks(ramp(turns)) { sender.encode([block], edit packets[turn]) }
+  for turn, block in sounds.in_blocks(sounds.ramp(turns)) {
+    sender.encode([block], edit packets[turn])
+  }
+
   packets
 }
 
@@ -55,14 +56,14 @@ test "with no loss, every block arrives a cushion later" {
   }
 
   expect ear.marked(:concealed) == [0, 1] and ear.marked(:repaired) == []
-  expect ear.heard == sounds.delayed(ramp(80), 88)
+  expect ear.heard == sounds.delayed(sounds.ramp(80), 88)
 }
 
 test "single losses are repaired, and can't be heard" {
   var ear = Ear {}
   ear.play(send(40), answer: 2, lost: [10, 20])
   expect ear.marked(:concealed) == [0, 1] and ear.marked(:repaired) == [12, 22]
-  expect ear.heard == sounds.delayed(ramp(40), 88)
+  expect ear.heard == sounds.delayed(sounds.ramp(40), 88)
 }
 
 test "a loss that's beyond repair sounds as it would on a plain link" {
@@ -83,7 +84,7 @@ test "a packet that's held up arrives, is then a repeat, and is then late" {
   expect ear.player.offer(packets[10]) fails :late(1)
   ear.play(packets[13..], answer: 2)
   expect ear.marked(:concealed) == [0, 1] and ear.marked(:repaired) == []
-  expect ear.heard == sounds.delayed(ramp(40), 88)
+  expect ear.heard == sounds.delayed(sounds.ramp(40), 88)
 }
 
 test "a player holds 32 turns, and a refused packet repairs nothing" {
@@ -159,12 +160,11 @@ test "a link with no feeds can be made, and nobody can play it" {
 
 // Sends a soft tone and loud noise, and mutes the tone before packet 10.
 fn send_with_mute(take sender: Sender) -> List<List<u8>> {
-  tone = sounds.in_blocks(List.filled_by(32 * 40, at => sounds.sine(440.0, 100.0, at)))
-  noise = sounds.blocks(:noise, 40)
+  recordings = sounds.soft_tone_and_noise(40)
   var packets = List.filled(40, List.filled(sender.packet_size, u8(0)))
   for turn, edit packet in packets {
     sender.set_active(0, turn < 10)
-    sender.encode([tone[turn], noise[turn]], edit packet)
+    sender.encode(recordings.map(blocks => blocks[turn]), edit packet)
     bits = (sender.bits_sent(0), sender.bits_sent(1))
     expect bits == if turn <= 18 { (128, 128) } else { (0, 256) }
   }

@@ -78,7 +78,7 @@ test "sound at full scale clips, and never wraps" {
 // Sends a tone that's too loud for 16 bits, and returns the samples that went in at a rail and were
 // heard with another sign, each as its position and what was heard.
 fn cracks(hertz: Int, level: Int, bits: Int) -> List<(Int, Int)> {
-  sent = List.filled_by(32 * 40, at => Int(earpiece.clip(sounds.sine(F64(hertz), F64(level), at))))
+  sent = sounds.tone(F64(hertz), F64(level), turns: 40).map(sum => Int(earpiece.clip(sum)))
   heard = hear(0, send_alone(sounds.in_blocks(sent), bits))
   var found = List<(Int, Int)>()
   for at, sample in heard[24..] {
@@ -154,32 +154,33 @@ test "lost packets heal within 10 ms" (sound: Sound, bits: Bits, lost: [Bool; 20
   expect peak(errors(hear(0, arrived), hear(0, packets))[32 * (20 + 15)..]) <= 2
 }
 
+// Sends a tone, and loses every so many packets from `first_lost` on. Returns the loudest sample
+// that's heard.
+fn thump(tone: [Int], bits: Int, first_lost: Size, lost_every: Size) -> Int {
+  var packets = send_alone(sounds.in_blocks(tone), bits)
+  for n in first_lost..packets.size by lost_every { packets[n] = [] }
+  peak(hear(0, packets))
+}
+
 // After a loss the predictor's error is added to the sound, so some overshoot can't be avoided.
 test "the thump after a loss is under three times the sound's peak" {
   hertz = each(60.0, 220.0, 700.0, 1100.0, 1500.0, 2100.0, 3000.0, 4300.0, 9000.0)
-  tone = List.filled_by(32 * 120, at => sounds.sine(hertz, 3000.0, at))
-  var packets = send_alone(sounds.in_blocks(tone), 5)
-  for n in 5..120 by each(2, 7, 11) { packets[n] = [] }
-  expect peak(hear(0, packets)) < 3 * 3000
+  tone = sounds.tone(hertz, 3000.0, turns: 120)
+  expect thump(tone, bits: 5, first_lost: 5, lost_every: each(2, 7, 11)) < 3 * 3000
 }
 
 // The lowest band has about four samples of each cycle here, and which ones they are drifts slowly.
 // That once let the mode that rings longest win by luck, for peaks of 9,471 and 10,040 at 2,998 Hz.
 test "a tone near 3 kHz thumps no louder than the others" {
-  hertz = each(2990.0, 2998.0, 3004.0, 3114.0)
-  tone = List.filled_by(32 * 300, at => sounds.sine(hertz, 3000.0, at))
-  var packets = send_alone(sounds.in_blocks(tone), each(3, 5, 15))
-  for n in 5..300 by each(2, 17) { packets[n] = [] }
-  expect peak(hear(0, packets)) < 3 * 3000
+  tone = sounds.tone(each(2990.0, 2998.0, 3004.0, 3114.0), 3000.0, turns: 300)
+  expect thump(tone, bits: each(3, 5, 15), first_lost: 5, lost_every: each(2, 17)) < 3 * 3000
 }
 
 // These tones' differences are just over a power of two, where a step is at its coarsest.
 test "a tone near 9 kHz at 3 bits thumps no louder than the others" {
   (hertz, level) = each((9071.0, 4437), (9061.0, 2219), (9069.0, 554))
-  tone = List.filled_by(32 * 100, at => sounds.sine(hertz, F64(level), at))
-  var packets = send_alone(sounds.in_blocks(tone), 3)
-  for n in each(0, 1)..100 by 2 { packets[n] = [] }
-  expect peak(hear(0, packets)) < 3 * level
+  tone = sounds.tone(hertz, F64(level), turns: 100)
+  expect thump(tone, bits: 3, first_lost: each(0, 1), lost_every: 2) < 3 * level
 }
 
 test "a dead link dies away to silence" {

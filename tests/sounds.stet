@@ -1,4 +1,5 @@
-// Sounds for the tests to send, and ways to measure what comes back.
+// Sounds for the tests to send, and ways to measure what comes back. This isn't a .tests file,
+// since the scripts in test/ import it too.
 import math { tau }
 import random
 
@@ -20,7 +21,30 @@ pub fn blocks(sound: Sound, count: Size, seed: Int = 0) -> List<[i16; 32]> {
   }))
 }
 
-pub fn sine(hertz: F64, peak: F64, at: Int) -> Int {
+// Returns the samples of a pure tone that lasts so many turns.
+pub fn tone(hertz: F64, peak: F64, turns: Size) -> List<Int> {
+  List.filled_by(32 * turns, at => sine(hertz, peak, at))
+}
+
+// Two feeds, of which the first gets no more than its guarantee.
+pub fn soft_tone_and_noise(turns: Size) -> List<List<[i16; 32]>> {
+  [in_blocks(tone(440.0, 100.0, turns)), blocks(:noise, turns)]
+}
+
+// Returns the samples of a ramp that climbs from 1 to 500 again and again.
+pub fn ramp(turns: Size) -> List<Int> {
+  joined(List.filled_by(turns, turn => ramp_block(32 * turn)))
+}
+
+// The ramp's block from this sample on. It's silent before sample 0, and then starts `head_start`
+// steps up.
+pub fn ramp_block(start: Int, head_start: Int = 0) -> [i16; 32] {
+  var block = [i16(0); 32]
+  for i in max(-start, 0)..32 { block[i] = i16(1 + (start + i + head_start) % 500) }
+  block
+}
+
+fn sine(hertz: F64, peak: F64, at: Int) -> Int {
   (peak * (tau * hertz * F64(at) / 48_000.0).sin()).round().to_int() else panic("a sine is finite")
 }
 
