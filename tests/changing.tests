@@ -1,36 +1,16 @@
 // Changes guarantees while a link is running.
-import earpiece { Block, Mark, Player, Receiver, Sender }
+import earpiece { Block, Mark, Player, Sender }
 import ./sounds
+import ./tapes { Tape, hear }
 
 const turns = 40
 
-// A sender, the packets that it has sent, and the bits that it reported for each.
-type Tape {
-  sender: Sender,
-  feeds: List<List<Block>> = sounds.soft_tone_and_noise(turns),
-  packets: List<List<u8>> = [],
-  bits: List<List<Int>> = [],
-}
+fn tape_of(take sender: Sender) -> Tape { Tape(sender, sounds.soft_tone_and_noise(turns)) }
 
-fn plain_tape() -> Tape { Tape { sender: Sender(65, [4, 4]) } }
+fn plain_tape() -> Tape { tape_of(Sender(65, [4, 4])) }
 
 fn protected_tape() -> Tape {
-  Tape { sender: Sender.protected(138, [4, 4], cushion: 2, repair: 1) }
-}
-
-// Sends every packet before this one.
-fn Tape.send_until(edit self, end: Size) {
-  for turn in @packets.size..end {
-    var packet = List.filled(@sender.packet_size, u8(0))
-    @sender.encode(@feeds.map(blocks => blocks[turn]), edit packet)
-    @packets.push(packet)
-    @bits.push(List.filled_by(@feeds.size, feed => @sender.bits_sent(feed)))
-  }
-}
-
-fn Tape.heard(self, feed: Size) -> List<Int> {
-  var receiver = Receiver(feed)
-  sounds.joined(@packets.map(packet => receiver.decode(packet)))
+  tape_of(Sender.protected(138, [4, 4], cushion: 2, repair: 1))
 }
 
 fn times(count: Size, bits: List<Int>) -> List<List<Int>> { List.filled(count, bits) }
@@ -50,7 +30,7 @@ fn with_solo(take tape: Tape) -> Tape {
 test "a new guarantee is reported at once, and applies from the next packet" {
   tape = with_solo(plain_tape())
   expect tape.bits == times(10, [128, 256]) + times(10, [224, 160]) + times(20, [96, 288])
-  expect tape.heard(each(0, 1)) succeeds
+  expect hear(each(0, 1), tape.packets) succeeds
 }
 
 test "a change that's out of range, already made or undone leaves every packet as it was" {
@@ -70,7 +50,7 @@ test "a change that's out of range, already made or undone leaves every packet a
 }
 
 test "a change before the first packet is as if the link had been made with it" {
-  var tape = plain_tape(), made = Tape { sender: Sender(65, [7, 4]) }
+  var tape = plain_tape(), made = tape_of(Sender(65, [7, 4]))
   tape.sender.set_guarantee(0, 7)
   tape.send_until(turns)
   made.send_until(turns)
@@ -116,23 +96,20 @@ test "a player repairs the turns on either side of a change" {
     }
   }
 
-  expect sounds.joined(heard) == sounds.delayed(plain.heard(feed), 64)
+  expect sounds.joined(heard) == sounds.delayed(hear(feed, plain.packets), 64)
 }
 
 test "a feed is heard exactly while another is changed before every packet" {
   ramp = sounds.ramp(turns)
-  var tape = Tape {
-    sender: Sender(130, [15, 4, 4]),
-    feeds: [sounds.in_blocks(ramp)] + sounds.soft_tone_and_noise(turns),
-  }
-
+  recordings = [sounds.in_blocks(ramp)] + sounds.soft_tone_and_noise(turns)
+  var tape = Tape(Sender(130, [15, 4, 4]), recordings)
   for turn in 0..turns {
     tape.sender.set_guarantee(1, if turn % 2 == 0 { 7 } else { 3 })
-    tape.send_until(turn + 1)
+    tape.send_next()
     expect tape.bits[turn] == if turn % 2 == 0 { [480, 224, 160] } else { [480, 96, 288] }
   }
 
-  expect tape.heard(0) == sounds.delayed(ramp, 24)
+  expect hear(0, tape.packets) == sounds.delayed(ramp, 24)
 }
 
 test "a change that doesn't fit is refused, even if the other feed is muted" {

@@ -1,7 +1,8 @@
 // Mutes feeds and brings them back.
-import earpiece { Block, Receiver, Sender }
+import earpiece { Block, Sender }
 import ./codec_model
 import ./sounds
+import ./tapes { Tape, hear }
 
 type PacketNumber = Int where 0 <= it < 60
 
@@ -14,25 +15,22 @@ data Take { heard: List<Int> = [], bits: List<Int> = [] }
 // Sends each feed at this many bits, with none to spare.
 fn perform(bits: Int, feeds: [List<Block>], switches: [Switch]) -> List<Take> {
   size = 7 + (5 + 4 * bits) * feeds.size
-  var sender = Sender(size, List.filled(feeds.size, bits)), packet = List.filled(size, u8(0))
-  var receivers = List.filled_by(feeds.size, feed => Receiver(feed))
-  var takes = List.filled(feeds.size, Take {})
+  var tape = Tape(Sender(size, List.filled(feeds.size, bits)), feeds)
   for number in 0..feeds[0].size {
     for (before, is_active) in switches {
       if before == number {
-        sender.set_active(0, is_active)
-        expect sender.is_active(0) == is_active
+        tape.sender.set_active(0, is_active)
+        expect tape.sender.is_active(0) == is_active
       }
     }
 
-    sender.encode(feeds.map(blocks => blocks[number]), edit packet)
-    for feed, edit receiver in receivers {
-      takes[feed].heard.append(sounds.joined([receiver.decode(packet)]))
-      takes[feed].bits.push(codec_model.bits_in(packet, feed))
-    }
+    tape.send_next()
   }
 
-  takes
+  List.filled_by(feeds.size, feed => Take {
+    heard: hear(feed, tape.packets),
+    bits: tape.packets.map(packet => codec_model.bits_in(packet, feed)),
+  })
 }
 
 fn alone(bits: Int, samples: [Int], switches: [Switch]) -> Take {

@@ -1,14 +1,10 @@
 // A player's turns, marks and sound. In turn t, packet t is made and offered, and block t is taken.
-import earpiece { Block, Mark, OfferRefusal, Player, Receiver, Sender }
+import earpiece { Mark, OfferRefusal, Player, Receiver, Sender }
 import ./sounds
+import ./tapes { Tape, hear, losing }
 
 fn send_ramp(take sender: Sender, turns: Size) -> List<List<u8>> {
-  var packets = List.filled(turns, List.filled(sender.packet_size, u8(0)))
-  for turn, block in sounds.in_blocks(sounds.ramp(turns)) {
-    sender.encode([block], edit packets[turn])
-  }
-
-  packets
+  tapes.send(sender, [sounds.in_blocks(sounds.ramp(turns))])
 }
 
 fn send(turns: Size, cushion: Int = 2) -> List<List<u8>> {
@@ -38,13 +34,9 @@ fn Ear.marked(self, mark: Mark) -> List<Int> {
   List.filled_by(@marks.size, block => block).filter(block => @marks[block] == mark)
 }
 
-fn received(feed: Size, packets: [List<u8>], lost: [Int] = []) -> List<Int> {
-  var receiver = Receiver(feed), blocks = List<Block>()
-  for turn, packet in packets {
-    blocks.push(if lost.has(turn) { receiver.conceal() } else { receiver.decode(packet) })
-  }
-
-  sounds.joined(blocks)
+// What a receiver hears of the ramp on the plain link that has the same sound.
+fn plain_sound(turns: Size, lost: [Int]) -> List<Int> {
+  hear(0, losing(send_ramp(Sender(72, [15]), turns), turn => lost.has(turn)))
 }
 
 test "with no loss, every block arrives a cushion later" {
@@ -70,7 +62,7 @@ test "a loss that's beyond repair sounds as it would on a plain link" {
   var ear = Ear {}
   ear.play(send(40), answer: 2, lost: [10, 11])
   expect ear.marked(:concealed) == [0, 1, 12] and ear.marked(:repaired) == [13]
-  expect ear.heard == sounds.delayed(received(0, send_ramp(Sender(72, [15]), 40), lost: [10]), 64)
+  expect ear.heard == sounds.delayed(plain_sound(40, lost: [10]), 64)
 }
 
 test "a packet that's held up arrives, is then a repeat, and is then late" {
@@ -119,7 +111,7 @@ test "another link is refused until a restart, which forgets all that's held" {
   ear.take_blocks(3)
   expect ear.marked(:concealed) == [0, 1, 10, 11, 12]
 
-  dying = received(0, send_ramp(Sender(72, [15]), 13), lost: [8, 9, 10])
+  dying = plain_sound(13, lost: [8, 9, 10])
   expect ear.heard == sounds.delayed(dying, 64)
   ear.take_blocks(40)
   expect ear.marks[13..] == [Mark.arrived] + List.filled(39, Mark.concealed)
@@ -160,16 +152,14 @@ test "a link with no feeds can be made, and nobody can play it" {
 
 // Sends a soft tone and loud noise, and mutes the tone before packet 10.
 fn send_with_mute(take sender: Sender) -> List<List<u8>> {
-  recordings = sounds.soft_tone_and_noise(40)
-  var packets = List.filled(40, List.filled(sender.packet_size, u8(0)))
-  for turn, edit packet in packets {
-    sender.set_active(0, turn < 10)
-    sender.encode(recordings.map(blocks => blocks[turn]), edit packet)
-    bits = (sender.bits_sent(0), sender.bits_sent(1))
-    expect bits == if turn <= 18 { (128, 128) } else { (0, 256) }
+  var tape = Tape(sender, sounds.soft_tone_and_noise(40))
+  for turn in 0..40 {
+    tape.sender.set_active(0, turn < 10)
+    tape.send_next()
+    expect tape.bits[turn] == if turn <= 18 { [128, 128] } else { [0, 256] }
   }
 
-  packets
+  tape.packets
 }
 
 test "a mute sounds as on a plain link, though every other packet is lost" {
@@ -177,7 +167,7 @@ test "a mute sounds as on a plain link, though every other packet is lost" {
   packets = send_with_mute(Sender.protected(107, [4, 4], cushion: 2, repair: 1))
   var ear = Ear { player: Player(feed) }
   ear.play(packets, answer: 2, lost: List.filled_by(20, n => 2 * n + 1))
-  expect ear.heard == sounds.delayed(received(feed, send_with_mute(Sender(49, [4, 4]))), 64)
+  expect ear.heard == sounds.delayed(hear(feed, send_with_mute(Sender(49, [4, 4]))), 64)
 }
 
 test "a player plays a plain link as a receiver does" {
@@ -185,7 +175,7 @@ test "a player plays a plain link as a receiver does" {
   packets = send_with_mute(Sender(49, [4, 4]))
   var ear = Ear { player: Player(feed) }
   ear.play(packets, answer: 0)
-  expect ear.player.delay() == 56 and ear.heard == received(feed, packets)
+  expect ear.player.delay() == 56 and ear.heard == hear(feed, packets)
 }
 
 expect "{OfferRefusal.early(32)}" == "the packet is 32 turns early"

@@ -2,6 +2,7 @@
 import earpiece { BadLink, Receiver, Sender }
 import ./protection_model
 import ./sounds { Sound }
+import ./tapes { Tape }
 
 test "a protected link needs 8 bytes, and a plain packet for each turn that it carries" {
   (cushion, repair, needed, delay) = each((2, 1, 164, 120), (3, 2, 242, 152), (8, 0, 86, 312))
@@ -56,21 +57,19 @@ test "a protected link sends a smaller plain link's packets and bits, through mu
   var bits = feeds.map(((_, bits)) => Int(bits))
   size = 8 + (repair + 1) * (7 + 5 * bits.size + 4 * bits.sum()) + spare
   recordings = feeds.map(((sound, _)) => sounds.blocks(sound, turns.size))
-  var sender = Sender.protected(size, bits, cushion, repair)
-  var plain = Sender((size - 8) / (repair + 1), bits)
-  var sent = List.filled(turns.size, List.filled(size, u8(0xff)))
-  var sent_plain = List.filled(turns.size, List.filled(plain.packet_size, u8(0)))
+  var protected = Tape(Sender.protected(size, bits, cushion, repair), recordings)
+  var plain = Tape(Sender((size - 8) / (repair + 1), bits), recordings, filler: 0)
   for turn, (active, changes) in turns {
     for feed in 0..feeds.size {
-      sender.set_active(feed, active[feed])
-      plain.set_active(feed, active[feed])
+      protected.sender.set_active(feed, active[feed])
+      plain.sender.set_active(feed, active[feed])
     }
 
     if not feeds.is_empty() {
       for (named, wanted) in changes {
         feed = Int(named) % feeds.size
-        answer = ask(edit sender, feed, wanted)
-        if ask(edit plain, feed, wanted) is :packet_too_small(needed) {
+        answer = ask(edit protected.sender, feed, wanted)
+        if ask(edit plain.sender, feed, wanted) is :packet_too_small(needed) {
           expect answer == BadLink.packet_too_small(8 + (repair + 1) * needed)
         } else {
           expect answer is none
@@ -79,23 +78,19 @@ test "a protected link sends a smaller plain link's packets and bits, through mu
       }
     }
 
-    blocks = recordings.map(recording => recording[turn])
-    sender.encode(blocks, edit sent[turn])
-    plain.encode(blocks, edit sent_plain[turn])
-    for feed in 0..feeds.size {
-      expect sender.bits_sent(feed) == plain.bits_sent(feed)
-      expect not active[feed] or sender.bits_sent(feed) >= 32 * bits[feed]
-    }
+    protected.send_next()
+    plain.send_next()
+    for feed, sent in protected.bits[turn] { expect not active[feed] or sent >= 32 * bits[feed] }
   }
 
-  expect sent == protection_model.protect(size, cushion, repair, sent_plain)
+  expect protected.bits == plain.bits
+  expect protected.packets == protection_model.protect(size, cushion, repair, plain.packets)
 }
 
 test "a receiver refuses protected packets as damaged" {
-  var sender = Sender.protected(296, [15], cushion: 3, repair: each(0..4))
-  var receiver = Receiver(0), packet = [u8(0); 296]
-  for block in sounds.blocks(:chord, 6) {
-    sender.encode([block], edit packet)
+  sender = Sender.protected(296, [15], cushion: 3, repair: each(0..4))
+  var receiver = Receiver(0)
+  for packet in tapes.send(sender, [sounds.blocks(:chord, 6)]) {
     expect receiver.decode(packet) fails :damaged
   }
 }

@@ -1,28 +1,14 @@
 import earpiece { Block, Receiver, Refusal, Sender }
 import ./codec_model
 import ./sounds { Sound }
+import ./tapes { Tape, hear, losing }
 
 type Bits = Int where 3 <= it <= 15
 type Feeds = List<(Sound, Bits)> where 1 <= it.size <= 4
 
-fn send(size: Size, bits: [Int], feeds: [List<Block>]) -> List<List<u8>> {
-  var sender = Sender(size, bits) catch e { panic("{e}") }
-  List.filled_by(feeds[0].size, number => {
-    var packet = List.filled(size, u8(0))
-    sender.encode(feeds.map(blocks => blocks[number]), edit packet)
-    packet
-  })
-}
-
 // Sends one feed at exactly this many bits a sample.
 fn send_alone(blocks: [Block], bits: Int) -> List<List<u8>> {
-  send(12 + 4 * bits, [bits], [copy blocks])
-}
-
-// An empty packet stands for one that was lost.
-fn hear(feed: Size, packets: [List<u8>]) -> List<Int> {
-  var receiver = Receiver(feed)
-  sounds.joined(packets.map(packet => receiver.decode(packet) catch _ { receiver.conceal() }))
+  tapes.send(Sender(12 + 4 * bits, [bits]), [copy blocks])
 }
 
 fn errors(heard: [Int], wanted: [Int]) -> List<Int> {
@@ -41,14 +27,14 @@ test "what's heard matches the model" (feeds: Feeds, spare: u8, seed: u8) {
     recordings.map(blocks => sounds.joined(blocks)),
     (_, _) => true,
   )
-  packets = send(size, bits, recordings)
+  packets = tapes.send(Sender(size, bits), recordings)
   for feed in 0..feeds.size { expect hear(feed, packets) == expected[feed] }
 }
 
 test "every feed has the same delay, whatever its sound and its bits" {
   expect earpiece.filter_delay == 24 and earpiece.delay == 56
   recordings = [Sound.chord, :hiss, :noise, :clicks].map(sound => sounds.blocks(sound, 30))
-  packets = send(each(83, 120, 400), [4, 3, 3, 4], recordings)
+  packets = tapes.send(Sender(each(83, 120, 400), [4, 3, 3, 4]), recordings)
   for feed, blocks in recordings {
     (heard, sent) = (hear(feed, packets), sounds.joined(blocks))
     delays = List.filled_by(64, delay => sounds.energy(errors(heard, sounds.delayed(sent, delay))))
@@ -124,8 +110,7 @@ test "packets of 1 or 2 bits a sample, as an older sender makes, are still playe
   bits = each(1, 2)
   sound = sounds.joined(sounds.blocks(each(Sound.all), 40))
   (packets, expected) = codec_model.send(12 + 4 * bits, (_, _) => bits, [sound], (_, _) => true)
-  var receiver = Receiver(0)
-  expect sounds.joined(packets.map(packet => receiver.decode(packet))) == expected[0]
+  expect hear(0, packets) == expected[0]
 }
 
 test "silence after any sound is exactly silent, even on the fewest bits" {
@@ -135,14 +120,13 @@ test "silence after any sound is exactly silent, even on the fewest bits" {
 
 test "a muted feed falls silent, and comes back with the same delay" {
   blocks = sounds.blocks(:chord, 100)
-  var sender = Sender(72, [3]), packet = List.filled(72, u8(0)), packets = List<List<u8>>()
-  for number, block in blocks {
-    sender.set_active(0, not (10 <= number < 60))
-    sender.encode([block], edit packet)
-    packets.push(packet)
+  var tape = Tape(Sender(72, [3]), [blocks])
+  for turn in 0..100 {
+    tape.sender.set_active(0, not (10 <= turn < 60))
+    tape.send_next()
   }
 
-  heard = hear(0, packets)
+  heard = hear(0, tape.packets)
   expect peak(heard[32 * 40..32 * 60]) == 0
   faded_in = 32 * 60 + 255 + 24
   expect heard[faded_in..] == sounds.delayed(sounds.joined(blocks), 24)[faded_in..]
@@ -150,16 +134,16 @@ test "a muted feed falls silent, and comes back with the same delay" {
 
 test "lost packets heal within 10 ms" (sound: Sound, bits: Bits, lost: [Bool; 20], seed: u8) {
   packets = send_alone(sounds.blocks(sound, 50, seed), bits)
-  arrived = List.filled_by(50, n => if n < 20 and lost[n] { List<u8>() } else { packets[n] })
+  arrived = losing(packets, turn => turn < 20 and lost[turn])
   expect peak(errors(hear(0, arrived), hear(0, packets))[32 * (20 + 15)..]) <= 2
 }
 
 // Sends a tone, and loses every so many packets from `first_lost` on. Returns the loudest sample
 // that's heard.
 fn thump(tone: [Int], bits: Int, first_lost: Size, lost_every: Size) -> Int {
-  var packets = send_alone(sounds.in_blocks(tone), bits)
-  for n in first_lost..packets.size by lost_every { packets[n] = [] }
-  peak(hear(0, packets))
+  packets = send_alone(sounds.in_blocks(tone), bits)
+  arrived = losing(packets, turn => turn >= first_lost and (turn - first_lost) % lost_every == 0)
+  peak(hear(0, arrived))
 }
 
 // After a loss the predictor's error is added to the sound, so some overshoot can't be avoided.

@@ -20,6 +20,8 @@ test "packets match the model" (feeds: Feeds, spare: u8, seed: u8) {
     recordings.map(blocks => sounds.joined(blocks)),
     (_, _) => true,
   )
+
+  // Unlike a tape, this writes each packet over the last, as a desk does.
   var sender = Sender(size, bits), packet = List.filled(size, u8(0xff))
   for number in 0..6 {
     sender.encode(recordings.map(blocks => blocks[number]), edit packet)

@@ -4,6 +4,7 @@ import earpiece { Block, Receiver, Sender }
 import random
 import ./codec_model { Listener, Verdict }
 import ./sounds { Sound }
+import ./tapes { Tape }
 
 // A real receiver and its model, which are given the same calls.
 data Twins { real: Receiver, model: Listener, heard: List<Block> = [] }
@@ -78,19 +79,19 @@ fn send(
   var bits = feeds.map(((_, bits)) => Int(bits)), bits_by_turn = List<List<Int>>()
   size = 7 + 5 * bits.size + 4 * bits.sum() + spare
   recordings = List.filled_by(feeds.size, feed => sounds.blocks(feeds[feed].0, turns, feed + spare))
-  var sender = Sender(size, bits), packets = List.filled(turns, List.filled(size, u8(0xff)))
-  for turn, edit packet in packets {
-    for feed in 0..feeds.size { sender.set_active(feed, is_active(turn, feed)) }
-    for change in changes_before(turn) { ask(edit sender, edit bits, change) }
+  var tape = Tape(Sender(size, bits), recordings)
+  for turn in 0..turns {
+    for feed in 0..feeds.size { tape.sender.set_active(feed, is_active(turn, feed)) }
+    for change in changes_before(turn) { ask(edit tape.sender, edit bits, change) }
     bits_by_turn.push(bits)
-    sender.encode(recordings.map(blocks => blocks[turn]), edit packet)
+    tape.send_next()
   }
 
   samples = recordings.map(blocks => sounds.joined(blocks))
   (expected, _) =
     codec_model.send(size, (turn, feed) => bits_by_turn[turn][feed], samples, is_active)
-  expect packets == expected
-  packets
+  expect tape.packets == expected
+  tape.packets
 }
 
 // What can go wrong in one turn. A stray is another turn's packet.

@@ -1,9 +1,10 @@
 // Compares a player with the model, whatever it's offered and in whatever order.
-import earpiece { Block, Player, Receiver, Sender }
+import earpiece { Block, Player, Sender }
 import random
 import ./codec_model
 import ./protection_model { Answer, Hoarder }
 import ./sounds
+import ./tapes { hear }
 
 // A real player and its model, which are given the same calls.
 data Twins { real: Player, model: Hoarder, heard: List<Block> = [] }
@@ -55,10 +56,7 @@ fn send(cushion: Int, repair: Int, turns: Size, seed: Int = 0) -> List<List<u8>>
     Sender.protected(8 + 60 * (repair + 1), [4, 5], cushion, repair)
   }
 
-  (hiss, noise) = (sounds.blocks(:hiss, turns, seed), sounds.blocks(:noise, turns, seed))
-  var packets = List.filled(turns, List.filled(sender.packet_size, u8(0)))
-  for turn, edit packet in packets { sender.encode([hiss[turn], noise[turn]], edit packet) }
-  packets
+  tapes.send(sender, [sounds.blocks(:hiss, turns, seed), sounds.blocks(:noise, turns, seed)])
 }
 
 test "long sessions match the model, through losses, strays, damage and restarts" {
@@ -131,20 +129,19 @@ test "a cushion of the repair plus the worst lateness hides any losses that the 
 ) {
   cushion = max(repair + lateness, 1)
   packets = send(cushion, repair, 40)
-  var rng = random.new(seed), arrivals = List.filled(40 + lateness, List<Int>()), lost = 0
-  arrivals[0].push(0)
+  var rng = random.new(seed), landings = List.filled(40 + lateness, List<Int>()), lost = 0
+  landings[0].push(0)
   for number in 1..40 {
     lost = if lost < repair and rng.chance(0.6) { lost + 1 } else { 0 }
-    if lost == 0 { arrivals[number + rng.below(lateness + 1)].push(number) }
+    if lost == 0 { landings[number + rng.below(lateness + 1)].push(number) }
   }
 
-  var player = Player(1), receiver = Receiver(1), heard = List<Block>()
-  for edit numbers in arrivals[..40] {
+  var player = Player(1), heard = List<Block>()
+  for edit numbers in landings[..40] {
     rng.shuffle(edit numbers)
     for number in numbers { _ = player.offer(packets[number]) }
     heard.push(player.take_block().0)
   }
 
-  unbroken = send(0, 0, 40).map(packet => receiver.decode(packet))
-  expect sounds.joined(heard) == sounds.delayed(sounds.joined(unbroken), 32 * cushion)
+  expect sounds.joined(heard) == sounds.delayed(hear(1, send(0, 0, 40)), 32 * cushion)
 }
