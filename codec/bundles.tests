@@ -1,4 +1,5 @@
 import ../tests/codec_model
+import ../tests/links
 import ../tests/protection_model { bundle }
 
 // A plain packet of 18 bytes, whose last feed asks for `width` bytes of codes. Two feeds leave one.
@@ -48,9 +49,7 @@ test "a plain packet is a bundle of one turn, even if it starts as a protected o
 test "a bundle with a flipped bit, or one that's cut short or padded, is refused" {
   for packet in written(45, Protection { cushion: 2, repair: 1 }, [turn(0), turn(1)]) {
     for bit in 0..8 * packet.size {
-      var bytes = copy packet
-      bytes[bit / 8] ^= u8(1) << (bit % 8)
-      expect open(bytes) is none
+      expect open(links.with_bit_flipped(packet, bit)) is none
       expect open(packet[..bit / 8]) is none
       expect open(packet + List.filled(1 + bit / 8, u8(0))) is none
     }

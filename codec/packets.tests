@@ -1,4 +1,5 @@
 import ../tests/codec_model
+import ../tests/links
 
 type Feeds = List<(Setup, Codes)> where it.size <= 5
 
@@ -59,9 +60,7 @@ test "a packet matches the model, and reads back" (number: u16, drawn: Feeds, sp
 
 test "a packet with a flipped bit, or one that's cut short, is refused" {
   for bit in 0..8 * sample().size {
-    var bytes = sample()
-    bytes[bit / 8] ^= u8(1) << (bit % 8)
-    expect open(bytes) is none
+    expect open(links.with_bit_flipped(sample(), bit)) is none
     expect open(sample()[..bit / 8]) is none
   }
 }

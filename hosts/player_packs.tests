@@ -1,10 +1,11 @@
 import earpiece { Sender }
 import ../demo/stages { Stage }
+import ../tests/links
 import ./timing { turns_per_second }
 
 // It has one feed at 4 bits.
 fn new_sender(cushion: Int, repair: Int = 1) -> Sender {
-  Sender.protected(8 + 40 * (repair + 1), [4], cushion, repair)
+  Sender.protected(links.protected_size(40, repair), [4], cushion, repair)
 }
 
 // This one has a feed at 15 bits.

@@ -1,4 +1,5 @@
 import earpiece { Sender, block_size }
+import ../tests/links
 import ../tests/sounds
 import ./desks { Desk, Flash }
 
@@ -115,9 +116,8 @@ test "any one flipped bit costs one block, and a restarted sender is still found
 
   pack.play_all(sent[..1500])
   for bit in 0..8 * sent[1500].size {
-    var struck = copy pack, damaged = copy sent[1500]
-    damaged[bit / 8] ^= u8(1) << (bit % 8)
-    _ = struck.play(damaged)
+    var struck = copy pack
+    _ = struck.play(links.with_bit_flipped(sent[1500], bit))
     struck.play_all(sent[1501..])
     struck.play_all(restarted)
   }

@@ -1,7 +1,8 @@
 // Mutes feeds and brings them back.
 import earpiece { Block, Sender }
 import ./codec_model
-import ./sounds
+import ./links
+import ./sounds { Pitch }
 import ./tapes { Tape, hear }
 
 type PacketNumber = Int where 0 <= it < 60
@@ -14,8 +15,8 @@ data Take { heard: List<Int> = [], bits: List<Int> = [] }
 
 // Sends each feed at this many bits, with none to spare.
 fn perform(bits: Int, feeds: [List<Block>], switches: [Switch]) -> List<Take> {
-  size = 7 + (5 + 4 * bits) * feeds.size
-  var tape = Tape(Sender(size, List.filled(feeds.size, bits)), feeds)
+  guarantees = List.filled(feeds.size, bits)
+  var tape = Tape(Sender(links.smallest_size(guarantees), guarantees), feeds)
   for number in 0..feeds[0].size {
     for (before, is_active) in switches {
       if before == number {
@@ -91,8 +92,6 @@ test "a tone doesn't jump when it's muted or brought back" {
   heard = alone(6, sounds.tone(440.0, 8000.0, turns: 60), [(10, false), (40, true)]).heard
   for at in 64..heard.size { expect (heard[at] - heard[at - 1]).abs() <= 500 }
 }
-
-type Pitch = Int where 20 <= it < 24_000
 
 // Sound this soft is coded exactly, so all that changes it is the fade.
 test "no switches make a tone louder, later or suddenly different" (

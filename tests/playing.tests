@@ -1,5 +1,6 @@
 // A player's turns, marks and sound. In turn t, packet t is made and offered, and block t is taken.
 import earpiece { Mark, OfferRefusal, Player, Receiver, Sender }
+import ./links
 import ./sounds
 import ./tapes { Tape, hear, losing }
 
@@ -122,9 +123,7 @@ test "a damaged packet or a missing feed is refused, and fixes nothing" {
   var player = Player(each(0, 1)), receiver = Receiver(0)
   expect receiver.decode(packet) fails :damaged
   for bit in 0..8 * packet.size {
-    var flipped = copy packet
-    flipped[bit / 8] ^= u8(1) << (bit % 8)
-    for bytes in [flipped, copy packet[..bit / 8]] {
+    for bytes in [links.with_bit_flipped(packet, bit), copy packet[..bit / 8]] {
       expect player.offer(bytes) fails :damaged
       expect receiver.decode(bytes) fails :damaged
     }

@@ -1,7 +1,8 @@
 // The sending end of a protected link.
 import earpiece { BadLink, Receiver, Sender }
+import ./links { Bits, Feeds, Repair }
 import ./protection_model
-import ./sounds { Sound }
+import ./sounds
 import ./tapes { Tape }
 
 test "a protected link needs 8 bytes, and a plain packet for each turn that it carries" {
@@ -33,10 +34,7 @@ expect "{BadLink.bad_protection}"
   == "the cushion has to be from 1 to 8 turns, and the repair from 0 to 3 packets and no more than "
     + "the cushion"
 
-type Bits = Int where 3 <= it <= 15
-type Feeds = List<(Sound, Bits)> where it.size <= 4
 type Cushion = Int where 1 <= it <= 8
-type Repair = Int where 0 <= it <= 3
 
 // A feed, and a guarantee that may not fit.
 type Change = (u8, Bits)
@@ -47,15 +45,15 @@ fn ask(edit sender: Sender, feed: Size, bits: Int) -> BadLink? {
 }
 
 test "a protected link sends a smaller plain link's packets and bits, through mutes and changes" (
-  feeds: Feeds,
+  feeds: Feeds<0, 4>,
   spare: u8,
   cushion: Cushion,
   most_repair: Repair,
   turns: List<([Bool; 4], List<Change>)>,
 ) {
   repair = min(most_repair, cushion)
-  var bits = feeds.map(((_, bits)) => Int(bits))
-  size = 8 + (repair + 1) * (7 + 5 * bits.size + 4 * bits.sum()) + spare
+  var bits = links.guarantees(feeds)
+  size = links.protected_size(links.smallest_size(bits), repair) + spare
   recordings = feeds.map(((sound, _)) => sounds.blocks(sound, turns.size))
   var protected = Tape(Sender.protected(size, bits, cushion, repair), recordings)
   var plain = Tape(Sender((size - 8) / (repair + 1), bits), recordings, filler: 0)
@@ -70,7 +68,7 @@ test "a protected link sends a smaller plain link's packets and bits, through mu
         feed = Int(named) % feeds.size
         answer = ask(edit protected.sender, feed, wanted)
         if ask(edit plain.sender, feed, wanted) is :packet_too_small(needed) {
-          expect answer == BadLink.packet_too_small(8 + (repair + 1) * needed)
+          expect answer == BadLink.packet_too_small(links.protected_size(needed, repair))
         } else {
           expect answer is none
           bits[feed] = wanted

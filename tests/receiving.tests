@@ -1,14 +1,12 @@
 import earpiece { Block, Receiver, Refusal, Sender }
 import ./codec_model
-import ./sounds { Sound }
+import ./links { Bits, Feeds }
+import ./sounds { Pitch, Sound }
 import ./tapes { Tape, hear, losing }
-
-type Bits = Int where 3 <= it <= 15
-type Feeds = List<(Sound, Bits)> where 1 <= it.size <= 4
 
 // Sends one feed at exactly this many bits a sample.
 fn send_alone(blocks: [Block], bits: Int) -> List<List<u8>> {
-  tapes.send(Sender(12 + 4 * bits, [bits]), [copy blocks])
+  tapes.send(Sender(links.smallest_size([bits]), [bits]), [copy blocks])
 }
 
 fn errors(heard: [Int], wanted: [Int]) -> List<Int> {
@@ -17,10 +15,10 @@ fn errors(heard: [Int], wanted: [Int]) -> List<Int> {
 
 fn peak(samples: [Int]) -> Int { samples.map(sample => sample.abs()).max() else 0 }
 
-test "what's heard matches the model" (feeds: Feeds, spare: u8, seed: u8) {
-  bits = feeds.map(((_, bits)) => Int(bits))
-  size = 7 + 5 * bits.size + 4 * bits.sum() + spare
-  recordings = List.filled_by(feeds.size, feed => sounds.blocks(feeds[feed].0, 6, feed + seed))
+test "what's heard matches the model" (feeds: Feeds<1, 4>, spare: u8, seed: u8) {
+  bits = links.guarantees(feeds)
+  size = links.smallest_size(bits) + spare
+  recordings = links.recordings(feeds, 6, seed)
   (_, expected) = codec_model.send(
     size,
     (_, feed) => bits[feed],
@@ -80,7 +78,6 @@ test "an overdriven tone at 14,300 Hz keeps its sign on the lowest guarantee" {
   expect cracks(14_300, 90_000, earpiece.min_bits) == []
 }
 
-type Pitch = Int where 20 <= it < 24_000
 type Overload = Int where 32_768 <= it <= 1_000_000
 
 test "any overdriven tone keeps its sign on any guarantee" (hertz: Pitch, level: Overload) {
@@ -109,7 +106,8 @@ test "at any bits, a sum that passes a rail is heard as that rail" {
 test "packets of 1 or 2 bits a sample, as an older sender makes, are still played" {
   bits = each(1, 2)
   sound = sounds.joined(sounds.blocks(each(Sound.all), 40))
-  (packets, expected) = codec_model.send(12 + 4 * bits, (_, _) => bits, [sound], (_, _) => true)
+  (packets, expected) =
+    codec_model.send(links.smallest_size([bits]), (_, _) => bits, [sound], (_, _) => true)
   expect hear(0, packets) == expected[0]
 }
 

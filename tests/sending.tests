@@ -1,19 +1,15 @@
 import earpiece { BadLink, Sender }
 import ./codec_model
+import ./links { Feeds }
 import ./sounds { Sound }
-
-type Bits = Int where 3 <= it <= 15
-type Feeds = List<(Sound, Bits)> where 1 <= it.size <= 4
 
 // The packets before the next switch, which may be too few for a fade, or more than enough.
 type Hold = Int where 1 <= it <= 12
 
-fn smallest_packet(bits: [Int]) -> Size { 7 + 5 * bits.size + 4 * bits.sum() }
-
-test "packets match the model" (feeds: Feeds, spare: u8, seed: u8) {
-  bits = feeds.map(((_, bits)) => Int(bits))
-  size = smallest_packet(bits) + spare
-  recordings = List.filled_by(feeds.size, feed => sounds.blocks(feeds[feed].0, 6, feed + seed))
+test "packets match the model" (feeds: Feeds<1, 4>, spare: u8, seed: u8) {
+  bits = links.guarantees(feeds)
+  size = links.smallest_size(bits) + spare
+  recordings = links.recordings(feeds, 6, seed)
   (expected, _) = codec_model.send(
     size,
     (_, feed) => bits[feed],
@@ -30,7 +26,7 @@ test "packets match the model" (feeds: Feeds, spare: u8, seed: u8) {
 }
 
 test "every packet fits, and every feed has its bits until it has faded out" (
-  feeds: Feeds,
+  feeds: Feeds<1, 4>,
   spare: u8,
   switches: List<(u8, Hold)>,
 ) {
@@ -45,8 +41,8 @@ test "every packet fits, and every feed has its bits until it has faded out" (
     feeds.size,
     feed => codec_model.packets_with_bits(turns.map(active => active[feed])),
   )
-  bits = feeds.map(((_, bits)) => Int(bits))
-  size = smallest_packet(bits) + spare
+  bits = links.guarantees(feeds)
+  size = links.smallest_size(bits) + spare
   recordings = feeds.map(((sound, _)) => sounds.blocks(sound, turns.size))
   var sender = Sender(size, bits), packet = List.filled(size, u8(0xff))
   for number, active in turns {

@@ -3,6 +3,7 @@
 import earpiece { Block, Receiver, Sender }
 import random
 import ./codec_model { Listener, Verdict }
+import ./links { Bits, Feeds }
 import ./sounds { Sound }
 import ./tapes { Tape }
 
@@ -44,8 +45,6 @@ fn Twins.restart(edit self) {
 
 fn Twins.expect_same_sound(self) { expect sounds.joined(@heard) == @model.heard() }
 
-type Bits = Int where 3 <= it <= 15
-
 // A feed, and a guarantee that may be out of range or not fit.
 type Change = (u8, Asked)
 type Asked = Int where 2 <= it <= 16
@@ -59,7 +58,7 @@ fn ask(edit sender: Sender, edit bits: List<Int>, change: Change) {
     sender.set_guarantee(feed, change.1)
     bits = wanted
   } else if change.1 is 3..=15 {
-    needed = 7 + 5 * wanted.size + 4 * wanted.sum()
+    needed = links.smallest_size(wanted)
     expect sender.set_guarantee(feed, change.1) fails :packet_too_small(size) and size == needed
   } else {
     expect sender.set_guarantee(feed, change.1) fails :bad_guarantee(named) and named == feed
@@ -76,9 +75,9 @@ fn send(
   is_active: fn(Int, Int) -> Bool,
   changes_before: fn(Int) -> List<Change>,
 ) -> List<List<u8>> {
-  var bits = feeds.map(((_, bits)) => Int(bits)), bits_by_turn = List<List<Int>>()
-  size = 7 + 5 * bits.size + 4 * bits.sum() + spare
-  recordings = List.filled_by(feeds.size, feed => sounds.blocks(feeds[feed].0, turns, feed + spare))
+  var bits = links.guarantees(feeds), bits_by_turn = List<List<Int>>()
+  size = links.smallest_size(bits) + spare
+  recordings = links.recordings(feeds, turns, spare)
   var tape = Tape(Sender(size, bits), recordings)
   for turn in 0..turns {
     for feed in 0..feeds.size { tape.sender.set_active(feed, is_active(turn, feed)) }
@@ -98,9 +97,8 @@ fn send(
 type Fault = lost | flipped(u16) | cut(u8) | stray(u8) | restarted_on(u8)
 data Turn { muted: [Bool; 6], changes: List<Change>, fault: Fault? }
 type Turns = List<Turn> where it.size <= 24
-type Feeds = List<(Sound, Bits)> where 1 <= it.size <= 6
 
-test "any session matches the model" (feeds: Feeds, spare: u8, turns: Turns) {
+test "any session matches the model" (feeds: Feeds<1, 6>, spare: u8, turns: Turns) {
   packets = send(
     feeds,
     spare,
@@ -117,7 +115,7 @@ test "any session matches the model" (feeds: Feeds, spare: u8, turns: Turns) {
       match turn.fault {
         none => {}
         :lost => packet.clear()
-        :flipped(bit) => packet[Int(bit) / 8 % packet.size] ^= u8(1) << (bit % 8)
+        :flipped(bit) => packet = links.with_bit_flipped(packet, Int(bit) % (8 * packet.size))
         :cut(size) => packet.truncate(size)
         :stray(other) => packet = copy packets[other % packets.size]
         :restarted_on(other) => {

@@ -2,6 +2,7 @@
 import earpiece { Block, Player, Sender }
 import random
 import ./codec_model
+import ./links { Repair }
 import ./protection_model { Answer, Hoarder }
 import ./sounds
 import ./tapes { hear }
@@ -53,7 +54,7 @@ fn send(cushion: Int, repair: Int, turns: Size, seed: Int = 0) -> List<List<u8>>
   var sender = if cushion == 0 {
     Sender(60, [4, 5])
   } else {
-    Sender.protected(8 + 60 * (repair + 1), [4, 5], cushion, repair)
+    Sender.protected(links.protected_size(60, repair), [4, 5], cushion, repair)
   }
 
   tapes.send(sender, [sounds.blocks(:hiss, turns, seed), sounds.blocks(:noise, turns, seed)])
@@ -118,7 +119,6 @@ test "any bytes with right checksums sound as the model says" (steps: List<Step>
   twins.expect_same_sound()
 }
 
-type Repair = Int where 0 <= it <= 3
 type Lateness = Int where 0 <= it <= 5
 
 // This is the README's advice on choosing them, less the turn that it adds for the clocks.

@@ -5,6 +5,9 @@ import random
 
 pub type Sound = silence | hiss | tone | chord | noise | square | rails | clicks | lowest
 
+// In hertz.
+pub type Pitch = Int where 20 <= it < 24_000
+
 // Returns the sound in blocks of 32 samples, at 48 kHz.
 pub fn blocks(sound: Sound, count: Size, seed: Int = 0) -> List<[i16; 32]> {
   var rng = random.new(seed)
