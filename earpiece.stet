@@ -8,7 +8,8 @@ pub module
 
 must not panic
 
-part sender, receiver, player, ends, holding
+part sender, receiver, player
+part sender_specs, receiver_specs, player_specs, receiver_healing
 
 import ./codec/budget { FeedBytes, Share }
 import ./codec/bundles { Bundler, Protection }
