@@ -125,8 +125,8 @@ spec fn gap_after(
 }
 
 // Why a loss heals. However far apart two predictors are, a sample that both get takes 3/16 off the
-// gap, until only rounding is left. That's a gap of 96, or under half of a sample's lowest bit.
-pub proof fn gap_shrinks(
+// gap, until only `rounding_gap` is left.
+proof fn gap_shrinks(
   a: (Level, Trend),
   b: (Level, Trend),
   keep: Keep,
@@ -136,7 +136,7 @@ pub proof fn gap_shrinks(
   spec next_a = advance(a.0, a.1, keep, carry, difference)
   spec next_b = advance(b.0, b.1, keep, carry, difference)
 
-  claim 16 * gap(next_a, next_b) <= 13 * gap(a, b) + 3 * 96
+  claim 16 * gap(next_a, next_b) <= 13 * gap(a, b) + 3 * rounding_gap
 
   // Each part shrinks by itself, and clipping never moves two values further apart.
   prove 16 * (sixteenths(a.0, keep) - sixteenths(b.0, keep)).abs() <= 13 * (a.0 - b.0).abs() + 16
