@@ -31,7 +31,8 @@
 - A silent feed is active until it's muted, so a singer's first note never waits for bits.
 - A feed that's muted before a sender's first packet has no bits in it. A muted feed's 5 bytes of
   setup are always sent.
-- A faded sample is rounded towards zero.
+- What's coded is the sample times a level from 0 to 256, divided by 256 and rounded towards zero.
+- A feed that's brought back has its guarantee in the very next packet.
 - One more guaranteed bit needn't make every sound clearer.
 - Spare bits go to the loudest differences, and favor the bands below 12 kHz. No feed gets more than
   15 bits a sample.
@@ -50,6 +51,8 @@
 - To a player, a packet with a right checksum is still damaged if any feed of any turn doesn't fit,
   or its turns aren't in a row or have different numbers of feeds. A receiver only looks as far as
   its own feed.
-- The first packet that a player accepts fixes its cushion and repair. Only a different cushion or
-  repair makes a later packet another link's. Its size and feeds may differ.
+- The first packet that a player accepts fixes the turns, the cushion and the repair, and its block
+  comes after `cushion` others.
+- Only a different cushion or repair makes a packet another link's. Its size and feeds may differ.
+- A block has arrived if its own packet was accepted, even if another had repaired it first.
 - If two packets disagree about a turn, a player plays the turn's own, or else the first it accepted.

@@ -123,7 +123,7 @@ The first two blocks are the cushion, and the lost packet isn't heard.
 1000 arrived
 ```
 
-**Choosing a repair.** Take the longest run of lost packets that you want to hide. To keep a plain
+**Choosing a repair.** Take the most lost packets in a row that you want to hide. To keep a plain
 link's sound, multiply its size by the repair plus 1, and add 8. For one of 96 bytes:
 
 | Repair | Bytes | Mbit/s | A click, if 1% are lost at random |
@@ -137,19 +137,14 @@ Those rates are worked out, and a real radio loses packets in bursts. So count t
 in a rehearsal. If you keep the size as it is, repair costs clarity, but never a guarantee.
 
 **Choosing a cushion.** Take the repair, add the most turns that a packet comes late (rounded up), and
-add 1 for the clocks. Each turn costs 32 samples, or 0.67 ms. `sender.delay()` gives the total, and so
-does `player.delay()` once it has accepted a packet.
-
-| Cushion | 1 | 2 | 3 | 4 | 5 | 6 | 7 | 8 |
-|-|-|-|-|-|-|-|-|-|
-| Delay in samples | 88 | 120 | 152 | 184 | 216 | 248 | 280 | 312 |
-| In ms | 1.83 | 2.50 | 3.17 | 3.83 | 4.50 | 5.17 | 5.83 | 6.50 |
+add 1 for the clocks. Each turn adds 32 samples, or 0.67 ms, so the delay is from 88 samples (1.83 ms)
+to 312 (6.50 ms). `sender.delay()` gives it, and so does `player.delay()` once it has accepted a packet.
 
 The packets' formats are at the top of codec/packets.stet and codec/bundles.stet.
 
 ## Building a desk and a belt pack
-The files in hosts/ keep the rules for hosts that follow. Copy those that you need, and change
-`import earpiece` in them to `import church/earpiece`.
+The files in hosts/ keep the rules for hosts that follow. `stet add` leaves them out, so copy those that
+you need, and change `import earpiece` in them to `import church/earpiece`.
 
 | For | Copy arrivals.stet, timing.stet and | Then |
 |-|-|-|
@@ -271,66 +266,50 @@ multiple of the sound's peak, for peaks from 100 to 10,000:
 Mutes and unmutes, tried at 3 to 6 bits, have stayed within the figures for no loss.
 
 ## What's proved
-The proofs of the package count turns, and know nothing of clocks. The laws about several calls are in
-proved.stet and proved_repairs.stet, and call the real functions.
+The package's proofs count turns, and know nothing of clocks. Its laws about several calls are in
+proved.stet and proved_repairs.stet.
 
-**Sending, on either kind of link**
-- A link, or a change of guarantee, is accepted exactly when it's within the ranges above and the
-  guarantees fit in every turn that a packet carries. If a protected link or a change is refused for
-  size, the refusal gives the smallest packet that would do.
-- A change of guarantee behaves as Handing over a solo says, and alters nothing else in the sender.
-  Setting a guarantee or a mute to what it already is changes nothing.
-- The bits that a packet gives out always fit in it. Whatever the sound, a feed gets at least its
-  guarantee while it's active, while it fades out, and in one packet more. Otherwise it gets none.
+**Sending**
+- A link, or a change of guarantee, is accepted exactly when it's within the ranges and sizes above.
+- A change alters that one guarantee, from the next turn, and nothing else. A refused change, or setting
+  a guarantee or a mute to what it already is, alters nothing.
+- Every packet fits its size. Whatever the sound, a feed gets at least its guarantee until a packet
+  after it has faded out, and then gets none.
 - The step that shares out spare bits gives them to a feed only if one of its bands needs its last bit
   as much as any band needs another.
-- What's coded is each sample times a level that moves by a 256th before each sample, towards full if
-  the feed is active and towards silence if it's muted. A sender's first packet starts at that end. So
-  what's coded is never louder than what was put in.
+- A fade moves a feed's level by a 256th before each sample, and a sender's first packet has no fade.
+  What's coded is never louder than what was put in.
 - A protected packet carries exact copies of the `repair` turns before it, except any before the first.
 
-**A receiver**
-- It plays a packet exactly when that has a plain packet's right checksum, holds its feed, and is in
-  its turn. A refusal that says `:early` or `:late` is right about which, and by how many turns.
-- It reads back the very codes that the sender made from its feed, and both ends follow those codes by
-  the same rule.
-- Once it has started, each block that it gives out takes one turn. A refused packet changes nothing,
-  and `restart` forgets the turn and nothing else.
-- When it's new or restarted, it can join any feed of a plain link at any time. It then plays every
-  packet that arrives in its turn, through any losses, mutes, changes and restarts of its own.
-
-**A player**
-- It refuses a packet for the first of these that applies, and otherwise accepts it: damaged, no such
-  feed, another cushion or repair, early or late, a repeat. A refused packet changes nothing.
-- However a sender's packets are lost, repeated or shuffled, the first that a new or restarted player
-  is offered fixes every block's turn. It accepts just the packets that have 0 to 31 blocks before
-  their own and aren't repeats, and answers with that count.
-- A block is decoded from its own turn, as a receiver would, if any accepted packet carried that turn.
-  Otherwise it's concealed. Its mark says whether it arrived, was repaired or was concealed.
-- `restart` leaves it as a new one, apart from the sound that's dying away.
-- It and the sender both report a delay of 56 samples, and 32 for each turn of cushion.
+**Playing**
+- A receiver plays a packet exactly when it's a plain one with a right checksum, holds its feed, and is
+  in its turn. It reads back the very codes that the sender made, and follows them by the same rule.
+- A new or restarted receiver can join at any time. It then plays every packet that arrives in its turn,
+  through any losses, mutes and changes.
+- A player refuses a packet for the first of these that applies, and otherwise accepts it: damaged, no
+  such feed, another cushion or repair, late or more than 31 turns early, a repeat.
+- However a sender's packets are lost, repeated or shuffled, a player decodes each block from its own
+  turn if any accepted packet carried that, and otherwise conceals it. Its marks and answers are right,
+  and it reports the same delay as the sender.
+- A refused packet changes nothing, and `:early` or `:late` gives the right number of turns.
 
 **Delay and healing, on a plain link**
-- The filters give back any sound exactly, 24 samples later, for as long as they run.
-- So do `encode` and `decode` together, for a soft feed (between -800 and 800) that's guaranteed 15
-  bits and is never muted or changed, if its receiver plays every packet from the first. The other
-  feeds may be loud, muted or changed.
+- The filters give back any sound exactly, 24 samples later.
+- So does the whole link, for a soft feed (between -800 and 800) that's guaranteed 15 bits and is never
+  muted or changed, if its receiver plays every packet from the first.
 - For other sound, what's heard is the faded sound of 24 samples before, give or take 16 times the
-  worst coding error in any band of the last three turns, if all three arrived. That holds through any
-  mutes, changes, losses and restarts of the receiver. The size of that error isn't proved, and for
-  noisy sound at 3 to 5 bits, 16 times it can be more than the sound itself.
-- Whatever a receiver has lost or played before, from the 14th packet in a row that it plays (under
-  10 ms), its sound is within 16 of what it would have been, out of 32,767.
-- From the 14th turn in a row that's lost, or in which its muted feed has no bits, its sound is
-  within 16 of silence.
+  worst coding error in any band of the last three turns, if all three arrived. The size of that error
+  isn't proved, and for noisy sound at 3 to 5 bits, 16 times it can be more than the sound itself.
+- After any losses, from the 14th packet in a row that a receiver plays (under 10 ms), its sound is
+  within 16 of what it would have been, out of 32,767.
+- From the 14th turn in a row that's lost, or has no bits for its feed, its sound is within 16 of silence.
 
 **Safety**
-- `clip` and the last step of the filters give the nearest 16-bit sample, and no sum on the way
-  overflows.
+- `clip` and the last step of the filters give the nearest 16-bit sample, and no sum overflows.
 - `encode`, `decode`, `conceal`, `offer`, `take_block`, `set_active`, `set_guarantee`, `restart` and
   `clip` never allocate.
-- No sound and no packet can make either end panic. A caller's bug can: a sender checks on every call
-  that it has the feed that's named, the right number of blocks and a buffer of the right size.
+- No sound and no packet can make either end panic. A sender does panic if its caller names a feed that
+  it doesn't have, or passes the wrong number of blocks or a buffer of the wrong size.
 
 **The files in hosts/**
 - Within a run, no arrival makes either belt pack move its turns later, though a trim can.
@@ -345,32 +324,28 @@ All the test sounds are synthetic, and the clocks are simulated. Nobody has yet 
 stage, or trimmed a real clock by its answers.
 
 **The coding**
-- The packets and the sound match a slow model (tests/codec_model.tests) on up to 255 feeds or 400
-  packets, through mutes, losses, damage, late joins and restarts, and on up to 9 feeds and 60 packets
-  through changes of guarantee. That covers how a need is measured, that `encode` gives out all the spare
-  bits, how they're split among bands, how a difference is predicted and gets its nearest code, and which
-  of a receiver's refusals say `:damaged` or `:no_such_feed`.
-- A protected link's turns and reported bits are those of the smaller plain link. A player's sound is
-  a receiver's on that link, a cushion later, with just the concealed turns lost, so it heals in the same
-  way. It matches a slow model (tests/protection_model.tests) through strays, forged packets and restarts.
-- The checksum catches a packet that's cut short or has a flipped bit, on either kind of link.
+- The packets, refusals and sound match slow models in tests/, through mutes, losses, damage and
+  restarts. That's on up to 255 feeds or 400 packets, or 9 feeds and 60 packets with changes of guarantee.
+  It covers how needs are measured, how `encode` gives out the spare bits, and how each sample gets its code.
+- A protected link has the bits and the sound of the smaller plain link, a cushion later, with just the
+  concealed turns lost. So it has the delay that it reports, and heals in the same way.
+- The checksum catches a packet that's cut short or has a flipped bit.
 - A receiver plays packets that give its feed just 1 or 2 bits a sample, as older senders' can.
 
 **How it sounds**
-- Loud or coarsely coded feeds match what was sent best at a delay of 24 samples, and a chord's noise
-  is 40 dB down at 4 bits.
-- At any bits, a sample that's coded past a rail is heard as that rail. Signs are kept as Limits says.
-- What's heard of a mute or an unmute has no click, on soft tones at 15 bits and two louder ones at 6.
-- Healing is closer than the proof says. 10 ms after a loss, the sound is within 2.
-- The click of a loss stays under three times a pure tone's peak. test/every_pitch.stet tries each
-  whole pitch from 20 Hz up, with a sample of bits, losses and peaks. On tones that are fainter than
-  those in Limits, rounding alone can pass that.
+- Loud or coarsely coded feeds match what was sent best at a delay of 24 samples.
+- A sample that's coded past a rail is heard as that rail. Overdriven tones and square waves keep their
+  sign at the rails from 3 bits up, and the tests' noise from 4.
+- A mute or an unmute has no click, on soft tones at 15 bits and two louder ones at 6.
+- 10 ms after a loss, the sound has healed to within 2.
+- The click of a loss stays under three times a pure tone's peak, at each whole pitch from 20 Hz up. On
+  tones that are fainter than those in Limits, rounding alone can pass that.
 
 **The files in hosts/**
 - Every packet that's on time is played after a power cut, a restart or missed turns. A damaged arrival
   or an old sender's is as good as lost. After a held-up first packet, the sound is back in about a second.
-- A cushion that's chosen as above hides every run of losses that the repair spans, for up to ten
-  minutes on trimmed clocks that are up to 100 ppm apart. That covers counting the seconds and finding
-  their highest answers. On one clock, a turn less does too.
+- A cushion that's chosen as above hides any losses that the repair spans, for up to ten minutes on
+  trimmed clocks that are up to 100 ppm apart. That covers counting the seconds and finding their highest
+  answers. On one clock, a turn less does too.
 - Trimming behaves as described in a dropout of up to 30 seconds, and on a link whose packets are all
   late. A belt pack that a dropout has left silent comes back in either of the two ways.
