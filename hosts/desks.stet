@@ -35,8 +35,7 @@ pub fn Desk.new(take sender: Sender, take flash: Flash) -> Desk {
   Desk { sender, flash, silence, packet, arrival }
 }
 
-// Begins a new run with a new sender. Only the flash is kept, so a power cut comes to just the
-// same.
+// Begins a new run with a new sender. It keeps only the flash, just as a power cut does.
 pub fn Desk.restart(edit self, take sender: Sender) { self = Desk(sender, @flash) }
 
 // Makes a turn's arrival. Turns are counted by the sound card's clock, so that any that were missed

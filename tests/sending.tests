@@ -1,7 +1,7 @@
 import earpiece { BadLink, Sender }
 import ./codec_model
 import ./links { Feeds }
-import ./sounds { Sound }
+import ./sounds
 
 // The packets before the next switch, which may be too few for a fade, or more than enough.
 type Hold = Int where 1 <= it <= 12
